@@ -1,0 +1,17 @@
+# Notes
+
+## Open questions
+- SPEC.md says that programs "win" by exploiting delays, and also that a patient program is a
+  solution. Here both solve a challenge, and only a fast one earns the verdict `express`.
+- SPEC.md doesn't say what a busy clerk does with a second capsule. Here he starts on it too, since
+  that's the only way for every answer to land on its promised tick.
+
+## Rules that must always hold
+1. Every answer lands on exactly the tick promised, however many clerks are busy. Until then the
+   out-tray holds the old one. A jump is the dispatcher's answer, and is just as punctual.
+2. The same program and mail always give the same run, with or without a trace.
+3. A program that names a desk that doesn't exist is refused before any of it runs.
+4. A program that never finishes is cut off, and one that finishes within the limit never is.
+5. A challenge counts as solved only if the program posts exactly the right letters for every bag.
+6. A long run takes no more memory than a short one.
+7. Every challenge can be solved in its express time.
