@@ -28,6 +28,10 @@ pub type Clerks {
   // Byte `wait` has a bit for each clerk whose answer lands that many ticks from now.
   due: u64 = 0,
 }
+  // Nothing is due later than its clerk's delay, so a new tick always has room for a new promise.
+  claim every clerk: Clerk {
+    every wait in clerk.delay + 1..8 { @answer_due(clerk, wait) is none }
+  }
 
 pub fn Clerks.new() -> Clerks {
   claim every clerk: Clerk {
