@@ -1,3 +1,7 @@
+import random
+import ./model
+import ./moves { Source, Target }
+
 const forward = Move { from: :inbox, to: :outbox }
 const ring = Move { from: :number, to: :bell }
 const idle = Move { from: :number, to: :bin }
@@ -31,4 +35,65 @@ test "a program that never finishes is cut off" {
 test "a program may use the last tick of its limit, and no more" {
   expect outcome([idle, idle, ring], [], [], limit: 3) == "delivered in 3 ticks"
   expect outcome([idle, idle, ring], [], [], limit: 2) == "still running after 2 ticks"
+}
+
+// Purely random moves would fault within a few ticks. So most jumps and pigeonholes here are in
+// range, and the program ends by jumping back to its start.
+fn lively_program(edit rng: random.Rng) -> List<Move> {
+  size = rng.between(1, 60)
+  var program = List<Move>()
+  while program.size < size {
+    to = Target.all[rng.below(Target.all.size)]
+    if to == :bell and rng.chance(0.8) { continue }
+
+    from = Source.all[rng.below(Source.all.size)]
+    if to is :jump_in | :jump_go and rng.chance(0.9) {
+      program.push(Move { from: :number, to, number: i16(rng.below(size)) })
+    } else if to is :file_in | :fetch_go and rng.chance(0.9) {
+      program.push(Move { from: :number, to, number: i16(rng.below(3) * 255 / 2) })
+    } else if from == :number or rng.chance(0.2) {
+      program.push(Move { from: :number, to, number: i16.wrap(rng.next()) })
+    } else {
+      program.push(Move { from, to })
+    }
+  }
+
+  program + [Move { from: :number, to: :jump_go }, idle, idle]
+}
+
+// Checks every tick of a run against the model's, and returns how the model stopped.
+fn compare_with_model(program: [Move], mail: Mail) -> model.Stop {
+  limit = 200
+  history = model.run(moves.encode(program), mail, limit)
+  bag = Bag { mail, expected: history.posted.map(letter => i32(letter)) }
+
+  var steps = List<model.Step>()
+  watched = run_watched(program, bag, limit, (_, sent, _) => {
+    steps.push(model.Step { at: sent.at, capsule: sent.capsule })
+  })
+
+  expect steps == history.steps
+  expect match history.stop {
+    :bell => watched == Run { ticks: steps.size, ending: :delivered }
+    :fault => watched.ticks == steps.size + 1 and watched.ending is :fault(_)
+    :limit => watched == Run { ticks: limit, ending: :cut_off }
+  }
+
+  // A second run is the same, though nobody is watching it.
+  expect run(program, bag, limit) == watched
+  history.stop
+}
+
+test "any program runs as it does in the model" (program: List<Move>, mail: Mail) {
+  _ = compare_with_model(program, mail)
+}
+
+test "long, busy runs match the model's on every tick" {
+  var rng = random.new(1), stops = List<model.Stop>()
+  for _ in 0..1000 {
+    mail = List.filled_by(rng.below(40), _ => i32.wrap(rng.next()) >> rng.below(32))
+    stops.push(compare_with_model(lively_program(edit rng), mail))
+  }
+
+  for stop in model.Stop.all { expect stops.count(seen => seen == stop) >= 50 }
 }
