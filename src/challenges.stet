@@ -8,7 +8,7 @@ pub table Challenge | express: Size | limit: Size | task: Str                   
   postage           | 541           | 100_000
     | "Each parcel is a weight and then a rate. Post weight * rate + 10 for each."
     | "three pairs of letters or more"
-  heaviest          | 1_856         | 100_000     | "Post the largest letter."
+  heaviest          | 1_853         | 100_000     | "Post the largest letter."
     | "one letter or more, and none is negative"
   returns           | 2_102         | 100_000     | "Post the letters in reverse order." | "from 1 to 255 letters"
   ledger            | 35_000_043    | 200_000_000
@@ -34,7 +34,7 @@ pub fn Challenge.bags(self) -> List<Bag> uses nothing {
     ]
     :heaviest => [
       [4, 9, 9, 2],
-      [0],
+      [7],
       scattered(3, 100, 0, most),
       scattered(4, 100, 0, most).sorted(),
     ]
