@@ -6,6 +6,9 @@ import ./office { Delivery, Fault, Office }
 // The desk `unread` has to be able to count the letters.
 pub type Mail = List<i32> where it.size <= i32.max_value()
 
+// The most ticks that a run may take.
+pub type Limit = Int where it >= 1
+
 // The letters that a program is given, and those that it has to post.
 pub data Bag { mail: Mail, expected: List<i32> }
 
@@ -41,7 +44,7 @@ pub fn ticks_text(ticks: Int) -> Text {
   if ticks == 1 { "1 tick" } else { "{ticks.with_commas()} ticks" }
 }
 
-pub fn run(program: [Move], bag: Bag, limit: Size) -> Run uses nothing {
+pub fn run(program: [Move], bag: Bag, limit: Limit) -> Run uses nothing {
   claim terminates
   claim never panics
   claim never allocates
@@ -55,7 +58,7 @@ pub fn run(program: [Move], bag: Bag, limit: Size) -> Run uses nothing {
 pub inline fn run_watched<E>(
   program: [Move],
   bag: Bag,
-  limit: Size,
+  limit: Limit,
   watch: fn(Int, Delivery, Clerks) fails E,
 ) -> Run fails E {
   var post_office = Office.new()

@@ -6,7 +6,7 @@ const forward = Move { from: :inbox, to: :outbox }
 const ring = Move { from: :number, to: :bell }
 const idle = Move { from: :number, to: :bin }
 
-fn outcome(program: [Move], mail: Mail, expected: [i32], limit: Size = 1000) -> Text {
+fn outcome(program: [Move], mail: Mail, expected: [i32], limit: Limit = 1000) -> Text {
   "{run(program, Bag { mail, expected }, limit)}"
 }
 

@@ -3,6 +3,7 @@ import cli
 import io
 import system
 import ./challenges { Challenge }
+import ./judge { Limit }
 import ./listing
 import ./moves
 import ./session
@@ -15,8 +16,6 @@ type Command =
 data RunOptions {
   limit: Limit?,  // cut each bag off after N ticks, in place of the challenge's own limit
 }
-
-type Limit = Size where it >= 1
 
 Command is cli.Cli
 RunOptions is cli.Cli { limit as "--limit N" }

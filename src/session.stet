@@ -1,6 +1,6 @@
 // Takes a program through a challenge's bags, and reports on each one and on the whole.
 import ./challenges { Challenge }
-import ./judge { Ending }
+import ./judge { Ending, Limit }
 import ./moves { Move }
 
 pub table Verdict | word: Str | exit_code: u8 {
@@ -13,7 +13,7 @@ pub table Verdict | word: Str | exit_code: u8 {
 }
 
 // Stops at the first bag that isn't delivered. `print` is given the report as it's made.
-pub fn play<E>(challenge: Challenge, bytes: [u8], limit: Size, print: fn([u8]) fails E) -> Verdict
+pub fn play<E>(challenge: Challenge, bytes: [u8], limit: Limit, print: fn([u8]) fails E) -> Verdict
     fails E uses nothing {
   program = moves.decode(bytes) catch refusal {
     print("{Verdict.refused.word}: {refusal}\n")
