@@ -14,6 +14,7 @@ type Command =
   | run(challenge: Challenge, program: cli.FileOrDash, RunOptions)  // judge a program's bytes
 
 data RunOptions {
+  trace: Bool,    // print each tick's move, and the answers that land on it
   limit: Limit?,  // cut each bag off after N ticks, in place of the challenge's own limit
 }
 
@@ -35,11 +36,14 @@ fn assemble(file: cli.FileOrDash) -> u8 {
 
 fn run(challenge: Challenge, file: cli.FileOrDash, options: RunOptions) -> u8 {
   bytes = read(file)
-  var exit_code = trouble
-  io.with_stdout(print => {
-    exit_code = session.play(challenge, bytes, options.limit else challenge.limit, print).exit_code
-  })
+  plan = session.Plan {
+    challenge,
+    limit: options.limit else challenge.limit,
+    has_trace: options.trace,
+  }
 
+  var exit_code = trouble
+  io.with_stdout(print => { exit_code = session.play(bytes, plan, print).exit_code })
   exit_code
 }
 

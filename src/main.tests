@@ -74,6 +74,36 @@ test "a missing desk is refused even in a move that would never be made" with sc
   })
 }
 
+test "a trace shows each move, and each answer on the tick that it lands" with scenarios {
+  with_tool(() => {
+    save_program(
+      "-6 -> mul.in\ninbox -> mul.go\n0 -> fetch.go\n6 -> jump.go\n5 -> add.go\nmul.out -> a\nmul.out -> outbox"
+    )
+    expect run_command("run forward p --trace") == printed(1, [
+      " tick  move  tube                        capsule  just landed",
+      "    1     0  -6 -> mul.in                     -6",
+      "    2     1  inbox -> mul.go                   3",
+      "    3     2  0 -> fetch.go                     0",
+      "    4     3  6 -> jump.go                      6",
+      "    5     4  5 -> add.go                       5",
+      "    6     5  mul.out -> a                      0",
+      "    7     6  mul.out -> outbox               -18  add.out=5  fetch.out=0  mul.out=-18  jump=6",
+      "bag 1: on tick 7, letter 1 was -18 and should be 3",
+      "wrong: 7 ticks",
+    ])
+  })
+}
+
+test "a trace changes nothing else, and is the same each time" with scenarios {
+  with_tool(() => {
+    save_program(overlapped)
+    traced = run_command("run postage p --trace")
+    expect run_command("run postage p --trace") == traced
+    expect printed(traced.exit_code, traced.stdout.lines().filter(line => line.contains(":")))
+      == run_command("run postage p")
+  })
+}
+
 test "assemble prints bytes, or else only the mistake" with scenarios {
   with_tool(() => {
     expect run_command("assemble -", input: "258 -> add.go\n").stdout.bytes == [0x00, 0x11, 1, 2]

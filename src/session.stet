@@ -1,7 +1,8 @@
 // Takes a program through a challenge's bags, and reports on each one and on the whole.
 import ./challenges { Challenge }
 import ./judge { Ending, Limit }
-import ./moves { Move }
+import ./moves
+import ./tracing
 
 pub table Verdict | word: Str | exit_code: u8 {
   express         | "express" | 0
@@ -12,17 +13,30 @@ pub table Verdict | word: Str | exit_code: u8 {
   refused         | "refused" | 3
 }
 
-// Stops at the first bag that isn't delivered. `print` is given the report as it's made.
-pub fn play<E>(challenge: Challenge, bytes: [u8], limit: Limit, print: fn([u8]) fails E) -> Verdict
-    fails E uses nothing {
+pub data Plan { challenge: Challenge, limit: Limit, has_trace: Bool }
+
+// Stops at the first bag that isn't delivered. `print` is given the report as it's made, so that a
+// long trace takes no memory.
+pub fn play<E>(bytes: [u8], plan: Plan, print: fn([u8]) fails E) -> Verdict fails E uses nothing {
   program = moves.decode(bytes) catch refusal {
     print("{Verdict.refused.word}: {refusal}\n")
     return :refused
   }
 
   var ticks = 0
-  for index, bag in challenge.bags() {
-    run = judge.run(program, bag, limit)
+  for index, bag in plan.challenge.bags() {
+    run = if plan.has_trace {
+      print(tracing.heading)
+      judge.run_watched(
+        program,
+        bag,
+        plan.limit,
+        (tick, sent, clerks) => print(tracing.line(tick, sent, clerks)),
+      )
+    } else {
+      judge.run(program, bag, plan.limit)
+    }
+
     ticks += run.ticks
     print("bag {index + 1}: {run}\n")
     if failure(run.ending) is some(verdict) {
@@ -31,9 +45,9 @@ pub fn play<E>(challenge: Challenge, bytes: [u8], limit: Limit, print: fn([u8]) 
     }
   }
 
-  verdict = rank(ticks, challenge.express)
+  verdict = rank(ticks, plan.challenge.express)
   print(
-    "{verdict.word}: {judge.ticks_text(ticks)} (the express time is {challenge.express.with_commas()})\n"
+    "{verdict.word}: {judge.ticks_text(ticks)} (the express time is {plan.challenge.express.with_commas()})\n"
   )
   verdict
 }
