@@ -3,10 +3,10 @@ import cli
 import io
 import system
 import ./challenges { Challenge }
-import ./judge { Limit }
+import ./judge { Limit, Mail }
 import ./listing
 import ./moves
-import ./session
+import ./session { Plan, Verdict }
 
 // The Pneumatic Post Office, a puzzle whose programs only send capsules between desks.
 type Command =
@@ -14,12 +14,13 @@ type Command =
   | run(challenge: Challenge, program: cli.FileOrDash, RunOptions)  // judge a program's bytes
 
 data RunOptions {
+  mail: Text?,    // use one bag of these numbers, in place of the challenge's bags
   trace: Bool,    // print each tick's move, and the answers that land on it
   limit: Limit?,  // cut each bag off after N ticks, in place of the challenge's own limit
 }
 
 Command is cli.Cli
-RunOptions is cli.Cli { limit as "--limit N" }
+RunOptions is cli.Cli { mail as "--mail NUMBERS", limit as "--limit N" }
 
 const trouble = u8(2)
 
@@ -27,21 +28,44 @@ fn read(file: cli.FileOrDash) -> List<u8> { io.reader_or_stdin(file.path()).read
 
 fn assemble(file: cli.FileOrDash) -> u8 {
   program = listing.parse(read(file).utf8_lossy()) catch listing.Mistake(mistake) {
-    return io.report(session.Verdict.refused.exit_code, "post: {system.unquoted_line("{mistake}")}")
+    return io.report(Verdict.refused.exit_code, "post: {system.unquoted_line("{mistake}")}")
   }
 
   io.with_stdout(print => print(moves.encode(program)))
   0
 }
 
-fn run(challenge: Challenge, file: cli.FileOrDash, options: RunOptions) -> u8 {
-  bytes = read(file)
-  plan = session.Plan {
-    challenge,
-    limit: options.limit else challenge.limit,
-    has_trace: options.trace,
+type BadMail = not_numbers | breaks_rule
+
+fn BadMail.message(self, challenge: Challenge) -> LogLine {
+  match self {
+    :not_numbers => "--mail takes 32-bit numbers, with spaces between them"
+    :breaks_rule =>
+      "the mail for {challenge.name} has to be {system.unquoted_line(challenge.mail_rule)}"
+  }
+}
+
+fn make_plan(challenge: Challenge, options: RunOptions) -> Plan fails BadMail {
+  (limit, has_trace) = (options.limit else challenge.limit, options.trace)
+  text = options.mail
+    else return Plan { bags: challenge.bags(), express: challenge.express, limit, has_trace }
+
+  var mail: Mail = []
+  for word in text.words() {
+    number = word.to_int() else fail :not_numbers
+    mail.push(i32.of(number) else fail :not_numbers)
   }
 
+  bag = challenge.bag(mail) else fail :breaks_rule
+  Plan { bags: [bag], express: none, limit, has_trace }
+}
+
+fn run(challenge: Challenge, file: cli.FileOrDash, options: RunOptions) -> u8 {
+  plan = make_plan(challenge, options) catch problem {
+    return cli.report(cli.invalid("post", problem.message(challenge)))
+  }
+
+  bytes = read(file)
   var exit_code = trouble
   io.with_stdout(print => { exit_code = session.play(bytes, plan, print).exit_code })
   exit_code

@@ -104,6 +104,32 @@ test "a trace changes nothing else, and is the same each time" with scenarios {
   })
 }
 
+test "a player's own mail is judged, but isn't raced" with scenarios {
+  with_tool(() => {
+    save_program(overlapped)
+    expect run_command("run postage p --mail '-1 2 3 4 5 2147483647'")
+      == printed(0, ["bag 1: delivered in 17 ticks", "solved: 17 ticks"])
+    expect run_command("run forward p --mail 8") == printed(1, [
+      "bag 1: on tick 2, move 1 takes a letter from an empty inbox",
+      "fault: 2 ticks",
+    ])
+  })
+}
+
+test "mail that the challenge doesn't allow isn't run" with scenarios {
+  with_tool(() => {
+    expect run_command("run returns - --mail ''") == CommandResult {
+      exit_code: 2,
+      stderr: "post: the mail for returns has to be from 1 to 255 letters (see --help)\n",
+    }
+
+    expect run_command("run forward - --mail {each("1,2", "2147483648")}") == CommandResult {
+      exit_code: 2,
+      stderr: "post: --mail takes 32-bit numbers, with spaces between them (see --help)\n",
+    }
+  })
+}
+
 test "assemble prints bytes, or else only the mistake" with scenarios {
   with_tool(() => {
     expect run_command("assemble -", input: "258 -> add.go\n").stdout.bytes == [0x00, 0x11, 1, 2]

@@ -1,6 +1,5 @@
 // Takes a program through a challenge's bags, and reports on each one and on the whole.
-import ./challenges { Challenge }
-import ./judge { Ending, Limit }
+import ./judge { Bag, Ending, Limit }
 import ./moves
 import ./tracing
 
@@ -13,7 +12,8 @@ pub table Verdict | word: Str | exit_code: u8 {
   refused         | "refused" | 3
 }
 
-pub data Plan { challenge: Challenge, limit: Limit, has_trace: Bool }
+// There's no express time for a player's own mail.
+pub data Plan { bags: List<Bag>, express: Size?, limit: Limit, has_trace: Bool }
 
 // Stops at the first bag that isn't delivered. `print` is given the report as it's made, so that a
 // long trace takes no memory.
@@ -24,7 +24,7 @@ pub fn play<E>(bytes: [u8], plan: Plan, print: fn([u8]) fails E) -> Verdict fail
   }
 
   var ticks = 0
-  for index, bag in plan.challenge.bags() {
+  for index, bag in plan.bags {
     run = if plan.has_trace {
       print(tracing.heading)
       judge.run_watched(
@@ -45,10 +45,13 @@ pub fn play<E>(bytes: [u8], plan: Plan, print: fn([u8]) fails E) -> Verdict fail
     }
   }
 
-  verdict = rank(ticks, plan.challenge.express)
-  print(
-    "{verdict.word}: {judge.ticks_text(ticks)} (the express time is {plan.challenge.express.with_commas()})\n"
-  )
+  express = plan.express else {
+    print("{Verdict.solved.word}: {judge.ticks_text(ticks)}\n")
+    return :solved
+  }
+
+  verdict = rank(ticks, express)
+  print("{verdict.word}: {judge.ticks_text(ticks)} (the express time is {express.with_commas()})\n")
   verdict
 }
 
