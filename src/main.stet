@@ -3,6 +3,7 @@ import cli
 import io
 import system
 import ./challenges { Challenge }
+import ./handbook
 import ./judge { Limit, Mail }
 import ./listing
 import ./moves
@@ -10,6 +11,8 @@ import ./session { Plan, Verdict }
 
 // The Pneumatic Post Office, a puzzle whose programs only send capsules between desks.
 type Command =
+  | challenges  // list the challenges
+  | desks  // list the desks, their bytes and the clerks' delays
   | assemble(listing: cli.FileOrDash)  // turn a listing of moves into bytes, on standard output
   | run(challenge: Challenge, program: cli.FileOrDash, RunOptions)  // judge a program's bytes
 
@@ -26,13 +29,17 @@ const trouble = u8(2)
 
 fn read(file: cli.FileOrDash) -> List<u8> { io.reader_or_stdin(file.path()).read_all() }
 
+fn show(output: [u8]) -> u8 {
+  io.with_stdout(print => print(output))
+  0
+}
+
 fn assemble(file: cli.FileOrDash) -> u8 {
   program = listing.parse(read(file).utf8_lossy()) catch listing.Mistake(mistake) {
     return io.report(Verdict.refused.exit_code, "post: {system.unquoted_line("{mistake}")}")
   }
 
-  io.with_stdout(print => print(moves.encode(program)))
-  0
+  show(moves.encode(program))
 }
 
 type BadMail = not_numbers | breaks_rule
@@ -75,6 +82,8 @@ fn main() -> u8 {
   command = cli.read<Command>("post") catch e { return cli.report(e) }
   {
     match command {
+      :challenges => show(handbook.challenge_list())
+      :desks => show(handbook.desks())
       :assemble(file) => assemble(file)
       :run(challenge, file, options) => run(challenge, file, options)
     }

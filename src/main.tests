@@ -130,6 +130,22 @@ test "mail that the challenge doesn't allow isn't run" with scenarios {
   })
 }
 
+test "the handbook gives a challenge's terms, the desks' bytes and the delays" with scenarios {
+  with_tool(() => {
+    expect run_command("challenges").stdout.contains("""
+      postage: Each parcel is a weight and then a rate. Post weight * rate + 10 for each.
+        mail     three pairs of letters or more
+        example  2 5 3 7 1 9  =>  20 31 19
+        express  541 ticks for all 3 bags
+        limit    100,000 ticks for each
+      """)
+
+    desks = run_command("desks").stdout.lines()
+    expect desks.has("  21  mul.go    starts mul.in * capsule")
+    expect desks.has("Delays: adder 2, comparer 3, fetcher 4, multiplier 5, dispatcher 3.")
+  })
+}
+
 test "assemble prints bytes, or else only the mistake" with scenarios {
   with_tool(() => {
     expect run_command("assemble -", input: "258 -> add.go\n").stdout.bytes == [0x00, 0x11, 1, 2]
