@@ -74,6 +74,14 @@ fn parse_move(text: Str, labels: Map<Text, Int>) -> Move fails Problem {
     return Move { from, to }
   }
 
-  number = labels.get(source) else source.to_int() else fail :no_source(source)
+  number = labels.get(source) else source.to_int() else {
+    fail if is_numeral(source) { Problem.out_of_range(source) } else { :no_source(source) }
+  }
+
   Move { from: :number, to, number: i16.of(number) else fail :out_of_range(source) }
+}
+
+fn is_numeral(word: Str) -> Bool {
+  digits = word.trim_prefix("-")
+  not digits.is_empty() and digits.bytes.all(byte => byte.is_digit())
 }
