@@ -15,3 +15,13 @@
 5. A challenge counts as solved only if the program posts exactly the right letters for every bag.
 6. A long run takes no more memory than a short one.
 7. Every challenge can be solved in its express time.
+
+## Other rules
+- A challenge's bags are fixed, so a program that memorizes all of their answers passes.
+- Judging stops at the first wrong letter or fault. The tick count is then the total so far, and
+  includes that tick. A trace has no line for a tick that faults.
+- Running past the last move is a fault, even if a jump is on its way.
+- Ringing the bell ends the run at once. Letters left in the inbox and unfinished work don't matter.
+- A bag from `--mail` has to follow the challenge's rule for mail, and can't earn `express`.
+- In a listing, a line has at most one label, which is a letter and then letters, digits or
+  underscores, and isn't a desk's name.
