@@ -94,6 +94,14 @@ test "a trace shows each move, and each answer on the tick that it lands" with s
   })
 }
 
+test "a trace names the comparer's answer" with scenarios {
+  with_tool(() => {
+    save_program("1 -> less.go\nwait\nwait\nless.out -> bell")
+    expect run_command("run forward p --trace").stdout.lines()[4]
+      == "    4     3  less.out -> bell                  1  less.out=1"
+  })
+}
+
 test "a trace changes nothing else, and is the same each time" with scenarios {
   with_tool(() => {
     save_program(overlapped)
