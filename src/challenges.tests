@@ -28,6 +28,106 @@ test "a challenge has several bags, and they're the same each time" {
   }
 }
 
+// A bag's size, and a number that changes with any of its letters or their order.
+fn fingerprint(mail: [i32]) -> (Int, Int) {
+  var hash = 0
+  for letter in mail {
+    hash = (hash * 1_000_003 + letter).floor_mod(1_000_000_000_039)
+  }
+
+  (mail.size, hash)
+}
+
+fn all_mail(challenge: Challenge) -> List<List<i32>> { challenge.bags().map(bag => bag.mail) }
+
+// Players compare their times, so a change here is a change to the game.
+test "the bags never change" {
+  expect all_mail(:forward)[..2] == [[3, 0, -4], [2_147_483_647]]
+  expect all_mail(:postage)[..2]
+    == [[2, 5, 3, 7, 1, 9], [0, 8, -5, 2, 65_536, 65_536, 2_147_483_647, 1]]
+  expect all_mail(:heaviest)[..2] == [[4, 9, 9, 2], [7]]
+  expect all_mail(:returns)[..2] == [[5, 0, 7], [-2_147_483_648]]
+  expect all_mail(:ledger) == [[3], [1], [5_000_000]]
+
+  expect long_bags(:forward).map(bag => fingerprint(bag.mail)) == [(100, 937_973_346_087)]
+  expect long_bags(:postage).map(bag => fingerprint(bag.mail)) == [(200, 426_035_686_734)]
+  expect long_bags(:heaviest).map(bag => fingerprint(bag.mail))
+    == [(100, 658_337_496_849), (100, 740_395_347_782)]
+  expect long_bags(:returns).map(bag => fingerprint(bag.mail)) == [(255, 949_090_585_599)]
+}
+
+fn long_bags(challenge: Challenge) -> List<Bag> {
+  challenge.bags().filter(bag => bag.mail.size >= 100)
+}
+
+fn is_varied(letters: [i32]) -> Bool { 10 * Set.of(letters).size >= 9 * letters.size }
+
+// The tests from here to the solutions say what any new set of bags would have to keep.
+test "a long bag's letters and answers are too varied to guess" {
+  for challenge in [Challenge.forward, :postage, :heaviest, :returns] {
+    expect not long_bags(challenge).is_empty()
+    for bag in long_bags(challenge) {
+      expect is_varied(bag.mail) and is_varied(bag.expected)
+
+      // Most answers are too large to be a move's number.
+      expect 10 * bag.expected.count(letter => i16.of(letter) is none) >= 9 * bag.expected.size
+    }
+  }
+}
+
+test "no two of a challenge's bags have the same answer" {
+  for challenge in Challenge.all {
+    bags = challenge.bags()
+    expect Set.of(bags.map(bag => bag.expected)).size == bags.size
+  }
+}
+
+// Whether a player who took this for the challenge's task would be found out.
+fn catches(challenge: Challenge, mistake: fn([i32]) -> List<i32>) -> Bool {
+  challenge.bags().any(bag => mistake(bag.mail) != bag.expected)
+}
+
+fn largest(letters: [i32]) -> List<i32> { [letters.max() else 0] }
+
+test "the bags catch the likely mistakes and shortcuts" {
+  expect catches(:forward, mail => mail.filter(letter => letter != 0))
+  expect catches(:forward, mail => mail.filter(letter => letter >= 0))
+  expect catches(:forward, mail => copy mail.first_items(99))
+
+  // Each of these gets every parcel right but for one odd kind.
+  for skipped in Oddity.all {
+    expect catches(:postage, mail => mail.chunks(2).filter_map(parcel => {
+      product = Int(parcel[0]) * parcel[1]
+      is_odd = match skipped {
+        :zero => product == 0
+        :negative => product < 0
+        :huge_product => i32.of(product) is none
+        :huge_sum => i32.of(product) is not none and i32.of(product + 10) is none
+      }
+
+      if is_odd { none } else { i32.wrap(product + 10) }
+    }))
+  }
+
+  expect catches(:heaviest, mail => largest(mail[1..]))
+  expect catches(:heaviest, mail => largest(mail[..max(mail.size - 1, 1)]))
+  expect catches(:heaviest, mail => largest(mail.last_items(50)))
+  expect catches(:heaviest, mail => mail.filter(letter => letter == mail.max()))
+
+  expect catches(:returns, mail => mail.reversed().filter(letter => letter != 0))
+  expect catches(:returns, mail => mail.reversed().filter(letter => letter != i32.min_value()))
+  expect catches(:returns, mail => mail.first_items(254).reversed())
+
+  // Only the long bag can catch this one, which is right but for the order of its middle.
+  expect catches(:returns, mail => {
+    var answer = mail.reversed()
+    if answer.size > 3 { answer.swap(answer.size / 2, answer.size / 2 + 1) }
+    answer
+  })
+}
+
+type Oddity = zero | negative | huge_product | huge_sum
+
 const solutions = embed "../solutions/"
 
 fn solution(name: Str) -> List<Move> {
@@ -89,4 +189,27 @@ test "the patient solution goes wrong if any one wait is left out" {
     hasty = patient[..at] + patient[at + 1..]
     expect judge.run(hasty, Challenge.postage.bags()[0], 1000).ending != :delivered
   }
+}
+
+// The moves, other than waits, that a solution can trade for a wait and still deliver every bag.
+fn spare_moves(name: Str, challenge: Challenge) -> List<Text> {
+  (program, bags) = (solution(name), challenge.bags())
+  var spare = List<Text>()
+  for at, move in program {
+    if move.to == :bin { continue }
+    broken = program[..at] + [Move { from: :number, to: :bin }] + program[at + 1..]
+    if bags.all(bag => judge.run(broken, bag, 5000).ending == :delivered) { spare.push("{move}") }
+  }
+
+  spare
+}
+
+test "a solution that's broken by leaving out a move doesn't get through the bags" {
+  expect spare_moves("postage-overlapped", :postage).is_empty()
+  expect spare_moves("heaviest", :heaviest).is_empty()
+  expect spare_moves("returns", :returns).is_empty()
+
+  // Without these, each round starts again from move 0, which is slower but still right.
+  expect spare_moves("forward", :forward) == ["4 -> jump.in"]
+  expect spare_moves("postage-patient", :postage) == ["2 -> jump.in"]
 }
