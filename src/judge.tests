@@ -1,6 +1,7 @@
 import random
 import ./model
 import ./moves { Source, Target }
+import ./tracing
 
 const forward = Move { from: :inbox, to: :outbox }
 const ring = Move { from: :number, to: :bell }
@@ -61,27 +62,41 @@ fn lively_program(edit rng: random.Rng) -> List<Move> {
   program + [Move { from: :number, to: :jump_go }, idle, idle]
 }
 
-// Checks every tick of a run against the model's, and returns how the model stopped.
-fn compare_with_model(program: [Move], mail: Mail) -> model.Stop {
+// What a player would read from a line of the trace.
+fn read_step(line: Str, program: [Move]) -> model.Step {
+  words = line.words().map(word => "{word}")
+  [tick, at, capsule] = [0, 1, 5].map(column => words[column].to_int() else panic("not a number"))
+    else panic("there are three columns")
+  expect words[2..5].join(" ") == "{program[at]}"
+  model.Step { tick, at, capsule, landed: words[6..] }
+}
+
+// Checks every tick of a run against the model's, and returns what the model did.
+fn compare_with_model(program: [Move], mail: Mail) -> model.History {
   limit = 200
   history = model.run(moves.encode(program), mail, limit)
   bag = Bag { mail, expected: history.posted.map(letter => i32(letter)) }
 
   var steps = List<model.Step>()
-  watched = run_watched(program, bag, limit, (_, sent, _) => {
-    steps.push(model.Step { at: sent.at, capsule: sent.capsule })
+  watched = run_watched(program, bag, limit, (tick, sent, clerks) => {
+    steps.push(read_step(tracing.line(tick, sent, clerks), program))
   })
 
   expect steps == history.steps
-  expect match history.stop {
-    :bell => watched == Run { ticks: steps.size, ending: :delivered }
-    :fault => watched.ticks == steps.size + 1 and watched.ending is :fault(_)
-    :limit => watched == Run { ticks: limit, ending: :cut_off }
+  expect watched == match history.stop {
+    :bell => Run { ticks: steps.size, ending: :delivered }
+    :limit => Run { ticks: limit, ending: :cut_off }
+    :no_move(at) => Run { ticks: steps.size + 1, ending: :fault(:no_move(at)) }
+    :inbox_empty(at) => Run { ticks: steps.size + 1, ending: :fault(:inbox_empty(at)) }
+    :no_pigeonhole(at, number) => Run {
+      ticks: steps.size + 1,
+      ending: :fault(:no_pigeonhole(at, i32(number))),
+    }
   }
 
   // A second run is the same, though nobody is watching it.
   expect run(program, bag, limit) == watched
-  history.stop
+  history
 }
 
 test "any program runs as it does in the model" (program: List<Move>, mail: Mail) {
@@ -89,11 +104,20 @@ test "any program runs as it does in the model" (program: List<Move>, mail: Mail
 }
 
 test "long, busy runs match the model's on every tick" {
-  var rng = random.new(1), stops = List<model.Stop>()
+  set_time_limit(120s)
+  var rng = random.new(1), stops = List<model.Stop>(), crowded_ticks = 0
   for _ in 0..1000 {
     mail = List.filled_by(rng.below(40), _ => i32.wrap(rng.next()) >> rng.below(32))
-    stops.push(compare_with_model(lively_program(edit rng), mail))
+    history = compare_with_model(lively_program(edit rng), mail)
+    stops.push(history.stop)
+    crowded_ticks += history.steps.count(step => step.landed.size >= 2)
   }
 
-  for stop in model.Stop.all { expect stops.count(seen => seen == stop) >= 50 }
+  // The runs reach every way to stop, and many ticks on which several answers land.
+  expect stops.count(stop => stop is :bell) >= 50
+  expect stops.count(stop => stop is :limit) >= 50
+  expect stops.count(stop => stop is :no_move(_)) >= 20
+  expect stops.count(stop => stop is :inbox_empty(_)) >= 50
+  expect stops.count(stop => stop is :no_pigeonhole(_, _)) >= 20
+  expect crowded_ticks >= 500
 }

@@ -1,8 +1,16 @@
 // A slow, plain post office, written from the rules. It runs a program's bytes, and shares no code
 // or table with the real one.
 
-pub data Step { at: Int, capsule: Int }
-pub type Stop = bell | fault | limit
+// `landed` has the answers that came in time for the move, as a trace names them.
+pub data Step { tick: Int, at: Int, capsule: Int, landed: List<Text> }
+
+pub type Stop =
+  | bell
+  | limit
+  | no_move(Int)
+  | inbox_empty(at: Int)
+  | no_pigeonhole(at: Int, number: Int)
+
 pub data History { steps: List<Step>, posted: List<Int>, stop: Stop }
 
 data Promise { tick: Int, desk: Int, answer: Int }
@@ -10,20 +18,36 @@ data Promise { tick: Int, desk: Int, answer: Int }
 // The model keeps the number of the next move on a desk that no program can name.
 const next_move = -1
 
+// The desks that answers land on, in the order that a trace shows them.
+const answer_names: List<(Int, Text)> = [
+  (0x12, "add.out"),
+  (0x32, "less.out"),
+  (0x42, "fetch.out"),
+  (0x22, "mul.out"),
+  (next_move, "jump"),
+]
+
 pub fn run(bytes: [u8], mail: [i32], limit: Int) -> History {
-  var history = History { steps: [], posted: [], stop: :fault }
+  var history = History { steps: [], posted: [], stop: :limit }
   var desks = Map<Int, Int>(), holes = Map<Int, Int>(), promises = List<Promise>()
   var inbox = mail.map(letter => Int(letter))
   for tick in 1..=limit {
-    for promise in promises {
-      if promise.tick == tick { desks[promise.desk] = promise.answer }
+    var landed = List<Text>()
+    for (desk, name) in answer_names {
+      for promise in promises {
+        if promise.tick == tick and promise.desk == desk {
+          desks[desk] = promise.answer
+          landed.push("{name}={promise.answer}")
+        }
+      }
     }
 
     at = held(desks, next_move)
-    [from, to, high, low] = bytes.slice(4 * at, 4 * at + 4) else return history
+    [from, to, high, low] = bytes.slice(4 * at, 4 * at + 4)
+      else return History { ..history, stop: :no_move(at) }
     desks[next_move] = at + 1
 
-    if from == 0x01 and inbox.is_empty() { return history }
+    if from == 0x01 and inbox.is_empty() { return History { ..history, stop: :inbox_empty(at) } }
     capsule = match from {
       0x00 => signed(256 * Int(high) + low, 16)
       0x01 => inbox.remove(0)
@@ -32,8 +56,11 @@ pub fn run(bytes: [u8], mail: [i32], limit: Int) -> History {
     }
 
     hole = if to == 0x41 { capsule } else { held(desks, 0x50) }
-    if to is 0x41 | 0x51 and not (0 <= hole <= 255) { return history }
-    history.steps.push(Step { at, capsule })
+    if to is 0x41 | 0x51 and not (0 <= hole <= 255) {
+      return History { ..history, stop: :no_pigeonhole(at, hole) }
+    }
+
+    history.steps.push(Step { tick, at, capsule, landed })
 
     match to {
       0x03 => history.posted.push(capsule)
@@ -49,7 +76,7 @@ pub fn run(bytes: [u8], mail: [i32], limit: Int) -> History {
     }
   }
 
-  History { ..history, stop: :limit }
+  history
 }
 
 // Everything starts at 0.
