@@ -1,6 +1,7 @@
 // The processor. It makes one move on each tick.
 import ./clerks { Clerk, Clerks }
 import ./moves { Move, Source, Target }
+import ./rules
 
 pub const pigeonhole_count = 256
 
@@ -15,6 +16,9 @@ pub type Office {
   file_in: i32 = 0,
   jump_in: i32 = 0,
   pigeonholes: [i32; pigeonhole_count] = [0; pigeonhole_count],
+
+  // The delivery that was made on each tick so far. Only claims read it, so it takes no memory.
+  pub readonly past: ProofOnly<List<Delivery>> = proof_only([]),
 }
 
 // What a tick did: it made the program's move number `at`, which carried `capsule`.
@@ -33,13 +37,63 @@ pub Fault is Shown {
   }
 }
 
-pub fn Office.new() -> Office { Office {} }
+pub fn Office.new() -> Office {
+  claim result.past.size == 0 and result.follows_rules()
+
+  Office {}
+}
+
+// Every desk holds what the rules say that it should after these ticks. A fault can end that.
+pub spec fn Office.follows_rules(self) -> Bool {
+  @next_move == rules.following(@past)
+    and @letters_taken == rules.letters_taken(@past)
+    and @desks_follow(@past)
+    and @pigeonholes_follow(@past)
+    and clerks_follow(@clerks, @past)
+}
+
+spec fn Office.desks_follow(self, past: [Delivery]) -> Bool {
+  @shelves[0] == rules.held(past, :a)
+    and @shelves[1] == rules.held(past, :b)
+    and @shelves[2] == rules.held(past, :c)
+    and @shelves[3] == rules.held(past, :d)
+    and @add_in == rules.held(past, :add_in)
+    and @mul_in == rules.held(past, :mul_in)
+    and @less_in == rules.held(past, :less_in)
+    and @file_in == rules.held(past, :file_in)
+    and @jump_in == rules.held(past, :jump_in)
+}
+
+spec fn Office.pigeonholes_follow(self, past: [Delivery]) -> Bool {
+  every hole in 0..256 { @pigeonholes[hole] == rules.filed(past, hole) }
+}
+
+pub spec fn clerks_follow(clerks: Clerks, past: [Delivery]) -> Bool {
+  every clerk: Clerk {
+    clerks.out_tray(clerk) == rules.out_tray(past, clerk) and every wait in 0..8 {
+      clerks.answer_due(clerk, wait) == rules.landing(past, clerk, past.size + wait)
+    }
+  }
+}
 
 // Lands the answers that are due, and then makes a move. Posting a letter and ringing the bell are
 // left to the caller, who has to pass the same program and mail on every tick.
 pub inline fn Office.tick(edit self, program: [Move], mail: [i32]) -> Delivery fails Fault
     uses nothing {
   require @letters_taken <= mail.size <= i32.max_value()
+
+  // A tick succeeds whenever the rules allow it, with just their delivery, and otherwise reports
+  // just their fault.
+  claim if (old self).follows_rules() and rules.next(program, mail, old @past) returns sent {
+    succeeds and result == sent
+  }
+
+  claim if (old self).follows_rules() and rules.next(program, mail, old @past) fails fault {
+    fails fault
+  }
+
+  claim if succeeds { @past == old @past + [result] }
+  claim if (old self).follows_rules() and succeeds { @follows_rules() }
 
   // An out-tray changes only when an answer is due, and then to that answer.
   claim every clerk: Clerk {
@@ -130,7 +184,9 @@ pub inline fn Office.tick(edit self, program: [Move], mail: [i32]) -> Delivery f
     :jump_if => if capsule != 0 { @clerks.promise(:dispatcher, @jump_in) }
   }
 
-  Delivery { at, move, capsule }
+  sent = Delivery { at, move, capsule }
+  @past = proof_only(@past + [sent])
+  sent
 }
 
 fn pigeonhole(number: i32, at: Size) -> Size fails Fault {
