@@ -2,6 +2,7 @@
 import ./clerks { Clerks }
 import ./moves { Move }
 import ./office { Delivery, Fault, Office }
+import ./rules { has_rung, history }
 
 // The desk `unread` has to be able to count the letters.
 pub type Mail = List<i32> where it.size <= i32.max_value()
@@ -50,6 +51,7 @@ pub fn run(program: [Move], bag: Bag, limit: Limit) -> Run uses nothing {
   claim never allocates
   claim result.ticks <= limit
   claim if result.ending is :cut_off { result.ticks == limit }
+  claim is_true_report(result, program, bag, limit)
 
   run_watched(program, bag, limit, (_, _, _) => {})
 }
@@ -61,11 +63,19 @@ pub inline fn run_watched<E>(
   limit: Limit,
   watch: fn(Int, Delivery, Clerks) fails E,
 ) -> Run fails E {
+  claim if succeeds { is_true_report(result, program, bag, limit) }
+
   var post_office = Office.new()
 
   // Letters are checked as they're posted and aren't kept, so that memory can't grow.
   var posted: Size = 0
   for done in 0..limit {
+    invariant post_office.follows_rules()
+    invariant post_office.past == history(program, bag.mail, done)
+    invariant post_office.past.size == done and not has_rung(post_office.past)
+    invariant posted <= bag.expected.size
+      and rules.posted(post_office.past) == bag.expected[..posted]
+
     ticks = done + 1
     sent = post_office.tick(program, bag.mail) catch fault {
       return Run { ticks, ending: :fault(fault) }
@@ -91,4 +101,81 @@ pub inline fn run_watched<E>(
   }
 
   Run { ticks: limit, ending: :cut_off }
+}
+
+// The program has made a move on each of these ticks, and has done nothing to end its run.
+pub spec fn is_still_running(program: [Move], bag: Bag, ticks: Int) -> Bool {
+  made = history(program, bag.mail, ticks)
+  made.size == ticks and not has_rung(made) and rules.posted(made).is_prefix_of(bag.expected)
+}
+
+// The run is reported as ending on the very tick that it did, and for the right reason.
+pub spec fn is_true_report(report: Run, program: [Move], bag: Bag, limit: Int) -> Bool {
+  earlier = history(program, bag.mail, report.ticks - 1)
+  made = history(program, bag.mail, report.ticks)
+  letters = rules.posted(made)
+
+  1 <= report.ticks <= limit
+    and is_still_running(program, bag, report.ticks - 1)
+    and made.size == (if report.ending is :fault(_) { report.ticks - 1 } else { report.ticks })
+    and match report.ending {
+      :delivered => has_rung(made) and letters == bag.expected
+      :wrong_letter(count, found, expected) => count < bag.expected.size
+        and letters == bag.expected[..count] + [found]
+        and found != expected
+        and expected == bag.expected[count]
+      :extra_letter(found) => letters == bag.expected + [found]
+      :rang_early(count, needed) => has_rung(made)
+        and count < needed
+        and needed == bag.expected.size
+        and letters == bag.expected[..count]
+      :fault(fault) => rules.next(program, bag.mail, earlier) fails found and found == fault
+      :cut_off => report.ticks == limit and is_still_running(program, bag, limit)
+    }
+}
+
+// Left to itself for this long, the program posts exactly the right letters and rings the bell.
+pub spec fn delivers(program: [Move], bag: Bag, limit: Int) -> Bool {
+  made = history(program, bag.mail, limit)
+  has_rung(made) and rules.posted(made) == bag.expected
+}
+
+// A right program is never turned down, and a wrong one never gets through.
+pub proof fn only_the_right_letters_are_delivered(
+  report: Run,
+  program: [Move],
+  bag: Bag,
+  limit: Int,
+) {
+  require is_true_report(report, program, bag, limit)
+
+  claim (report.ending is :delivered) == delivers(program, bag, limit)
+  claim if report.ending is :delivered { report.ticks == history(program, bag.mail, limit).size }
+
+  rules.history_only_grows(program, bag.mail, report.ticks, limit)
+}
+
+// A program that rings the bell or faults within the limit is never cut off. One that's still going
+// at the limit always is, unless it has posted a wrong letter.
+pub proof fn only_the_unfinished_are_cut_off(report: Run, program: [Move], bag: Bag, limit: Int) {
+  require is_true_report(report, program, bag, limit)
+
+  claim (report.ending is :cut_off) == is_still_running(program, bag, limit)
+
+  rules.history_only_grows(program, bag.mail, report.ticks, limit)
+}
+
+// So nothing that a watcher does can change a run.
+pub proof fn only_one_report_is_true(one: Run, other: Run, program: [Move], bag: Bag, limit: Int) {
+  require is_true_report(one, program, bag, limit), is_true_report(other, program, bag, limit)
+
+  claim one == other
+
+  if one.ticks < other.ticks {
+    rules.history_only_grows(program, bag.mail, one.ticks, other.ticks - 1)
+  }
+
+  if other.ticks < one.ticks {
+    rules.history_only_grows(program, bag.mail, other.ticks, one.ticks - 1)
+  }
 }

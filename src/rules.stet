@@ -102,3 +102,37 @@ pub spec fn out_tray(past: [Delivery], clerk: Clerk) -> i32 {
 pub spec fn next_out_tray(past: [Delivery], clerk: Clerk) -> i32 {
   landing(past, clerk, past.size + 1) else out_tray(past, clerk)
 }
+
+// The deliveries that a program makes in this many ticks, if nobody checks its letters. There are
+// fewer if it rings the bell or faults sooner.
+pub spec fn history(program: [Move], mail: [i32], ticks: Int) -> [Delivery] {
+  claim result.size <= max(ticks, 0)
+
+  if ticks <= 0 { return [] }
+  past = history(program, mail, ticks - 1)
+  if past.size < ticks - 1 or has_rung(past) { return past }
+  sent = next(program, mail, past) catch _ { return past }
+  past + [sent]
+}
+
+pub spec fn has_rung(past: [Delivery]) -> Bool {
+  past.size > 0 and past[past.size - 1].move.to == :bell
+}
+
+pub spec fn posted(past: [Delivery]) -> [i32] {
+  last = past.last() else return []
+  earlier = posted(past[..past.size - 1])
+  if last.move.to == :outbox { earlier + [last.capsule] } else { earlier }
+}
+
+// More ticks take back no letter, and add nothing once the program has stopped.
+pub proof fn history_only_grows(program: [Move], mail: [i32], few: Int, many: Int) {
+  require 0 <= few <= many
+
+  spec early = history(program, mail, few)
+  spec late = history(program, mail, many)
+  claim posted(early).is_prefix_of(posted(late))
+  claim if early.size < few or has_rung(early) { late == early }
+
+  if few < many { history_only_grows(program, mail, few, many - 1) }
+}
