@@ -18,12 +18,18 @@ pub table Challenge | express: Size | limit: Limit | task: Str                  
 
 // Returns none if the mail breaks the challenge's rule.
 pub fn Challenge.bag(self, take mail: Mail) -> Bag? {
+  claim (result is not none) == @is_fair(mail)
+  claim if result is some(bag) { bag.mail == mail and @is_answer(mail, bag.expected) }
+
   if not @allows(mail) { return none }
   Bag { expected: @answer(mail), mail }
 }
 
 // The bags that a program is judged on, which never change. The first is short, to be an example.
 pub fn Challenge.bags(self) -> List<Bag> uses nothing {
+  claim result.size >= 3
+  claim every bag in result { @is_fair(bag.mail) and @is_answer(bag.mail, bag.expected) }
+
   (least, most) = (i32.min_value(), i32.max_value())
   all_mail: List<Mail> = match self {
     :forward => [[3, 0, -4], [most], scattered(1, 100, least, most)]
@@ -63,6 +69,7 @@ fn Challenge.allows(self, mail: [i32]) -> Bool {
 // The arithmetic wraps, as the clerks' does.
 fn Challenge.answer(self, mail: [i32]) -> List<i32> {
   require @allows(mail)
+  claim @is_answer(mail, result)
 
   match self {
     :forward => mail
@@ -75,4 +82,38 @@ fn Challenge.answer(self, mail: [i32]) -> List<i32> {
       [x]
     }
   }
+}
+
+// What each challenge's `mail_rule` says.
+spec fn Challenge.is_fair(self, mail: [i32]) -> Bool {
+  match self {
+    :forward => mail.size > 0
+    :postage => mail.size % 2 == 0 and mail.size / 2 >= 3
+    :heaviest => mail.size > 0 and every letter in mail { letter >= 0 }
+    :returns => 0 < mail.size < 256
+    :ledger => mail is [n] and n > 0
+  }
+}
+
+// What each challenge's `task` says.
+spec fn Challenge.is_answer(self, mail: [i32], letters: [i32]) -> Bool {
+  match self {
+    :forward => letters == mail
+    :postage => 2 * letters.size == mail.size and every at, letter in letters {
+      letter == i32.wrap(Int(mail[2 * at]) * mail[2 * at + 1] + 10)
+    }
+    :heaviest => letters is [largest]
+      and mail.has(largest)
+      and every letter in mail { letter <= largest }
+    :returns => letters.size == mail.size
+      and every at, letter in letters { letter == mail[mail.size - 1 - at] }
+    :ledger => mail is [n] and letters == [ledger_down_to(n, 1)]
+  }
+}
+
+// This is x, once each k from n down to this one has been added.
+spec fn ledger_down_to(n: Int, k: Int) -> i32 {
+  decreases max(n - k + 1, 0)
+
+  if k > n { 0 } else { i32.wrap(31 * Int(ledger_down_to(n, k + 1)) + k) }
 }
