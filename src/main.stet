@@ -53,6 +53,15 @@ fn BadMail.message(self, challenge: Challenge) -> LogLine {
 }
 
 fn make_plan(challenge: Challenge, options: RunOptions) -> Plan fails BadMail {
+  claim if succeeds { result.limit == (options.limit else challenge.limit) }
+  claim if options.mail is none {
+    succeeds and result.bags == challenge.bags() and result.express == challenge.express
+  }
+
+  claim if succeeds and options.mail is not none {
+    result.express is none and result.bags is [bag] and challenge.bag(bag.mail) == bag
+  }
+
   (limit, has_trace) = (options.limit else challenge.limit, options.trace)
   text = options.mail
     else return Plan { bags: challenge.bags(), express: challenge.express, limit, has_trace }
@@ -68,6 +77,13 @@ fn make_plan(challenge: Challenge, options: RunOptions) -> Plan fails BadMail {
 }
 
 fn run(challenge: Challenge, file: cli.FileOrDash, options: RunOptions) -> u8 {
+  // What's judged is the player's bytes, on the plan that was asked for.
+  claim before session.play(judged, used, _) {
+    last read(file) returned given and judged == given and used == make_plan(challenge, options)
+  }
+
+  claim if succeeds { (result == 0) == (session.play returned :solved | :express) }
+
   plan = make_plan(challenge, options) catch problem {
     return cli.report(cli.invalid("post", problem.message(challenge)))
   }
