@@ -161,8 +161,6 @@ pub proof fn only_the_unfinished_are_cut_off(report: Run, program: [Move], bag: 
   require is_true_report(report, program, bag, limit)
 
   claim (report.ending is :cut_off) == is_still_running(program, bag, limit)
-
-  rules.history_only_grows(program, bag.mail, report.ticks, limit)
 }
 
 // So nothing that a watcher does can change a run.
