@@ -82,6 +82,7 @@ fn run(challenge: Challenge, file: cli.FileOrDash, options: RunOptions) -> u8 {
     last read(file) returned given and judged == given and used == make_plan(challenge, options)
   }
 
+  claim if succeeds and make_plan(challenge, options) succeeds { session.play returned _ }
   claim if succeeds { (result == 0) == (session.play returned :solved | :express) }
 
   plan = make_plan(challenge, options) catch problem {
