@@ -56,6 +56,11 @@ test "the bags never change" {
   expect long_bags(:returns).map(bag => fingerprint(bag.mail)) == [(255, 949_090_585_599)]
 }
 
+test "the limits never change" {
+  expect Challenge.all.map(challenge => Int(challenge.limit))
+    == [100_000, 100_000, 100_000, 100_000, 200_000_000]
+}
+
 fn long_bags(challenge: Challenge) -> List<Bag> {
   challenge.bags().filter(bag => bag.mail.size >= 100)
 }
