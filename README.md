@@ -78,24 +78,48 @@ output that can't be written exits with 2.
 
 ## What's proved, and what's tested
 
-Proved, for every program and all mail:
-- A trigger promises the right answer for exactly its clerk's delay, and nothing else promises one.
-  Each tick brings every answer one tick closer and loses none. An out-tray changes only when an
-  answer is due, and the move on that tick sees it.
-- Moves are made in order, except on the tick that a jump is due.
-- Bytes are accepted exactly when they're whole moves between desks that exist, with no stray
-  number, and each is read as the move that it names.
-- A run without a trace ends within its limit, and is cut off only at that limit. It can't crash,
-  and allocates no memory.
+src/rules.stet states the office's rules a second time, with no state: it works out each tick from
+the list of the deliveries before it. The proofs hold the code to that, so it's the file to read first.
 
-The compiler also checks that the judging uses no clock, file or source of chance, so the same
-program and mail give the same run.
+Proved, for every program and all mail, with or without a trace:
+- **Timing.** Every answer is right, lands exactly its clerk's delay after its trigger, and stays in
+  the out-tray until the next one lands. The move on that tick sees it. Moves are made in order,
+  except on the tick that a jump lands.
+- **Desks.** Shelves, in-trays and pigeonholes keep what they were last sent, and the inbox gives
+  each letter once, in order. A tick faults exactly when it needs a letter, a pigeonhole or a move
+  that isn't there, and says which.
+- **Refusal.** Bytes are accepted exactly when they're whole moves between desks that exist, with no
+  stray number, and each is read as the move that it names. Nothing of a refused program is run.
+- **A bag** is delivered exactly when the program posts the right letters, and no others, and rings
+  the bell within the limit. Its tick count is the tick on which the run ended.
+- **The limit.** A run is cut off exactly when it reaches the limit with no bell, fault or wrong
+  letter. No run takes more ticks than its limit.
+- **A challenge** is solved exactly when every one of its bags is delivered, and is express exactly
+  when their ticks add up to no more than the express time. The total is the sum for the bags that
+  were run, and a judged program exits with 0 for just those two verdicts.
+- **The right letters** for a bag are those that its challenge's task describes, and mail makes a bag
+  exactly when it follows the challenge's rule.
+- **A trace changes nothing:** each bag ends on the same tick, in the same way.
 
-Only tested:
-- The delays' values, the shelves, in-trays, pigeonholes and inbox, and when a move is a fault. Random
-  programs are compared with a plain model on every tick.
-- The verdicts, the challenges' answers, and that each express time can be met.
-- The trace, the assembler and the command line.
+Without a trace, a bag's run is also proved to end, never to crash, and to allocate no memory. With
+one, the proofs cover the runs whose output could be written. The compiler checks that the judging
+uses no clock, file or source of chance, so the same program and mail give the same run.
+
+The proofs start from the parsed command line and the program's bytes, and stop at the values that
+are to be printed. These are only tested:
+- The words and numbers as they're printed, and the lines of a trace. For random programs, every
+  line of the trace and the exact fault are compared with a plain model's.
+- That the bags and the limits stay as they are, and that the bags are hard to pass by luck: the long
+  ones are varied, and likely mistakes and broken solutions are caught. That isn't every mistake,
+  and a program that memorizes the answers passes.
+- That each express time can be met.
+- That a traced run's memory stays flat. test/memory.sh compares the built program's peak at 10,000
+  ticks and at 5 million, or 100 million without a trace. It's skipped without GNU time.
+- The assembler, the handbook, reading the command line and `--mail`, and which of 1, 2 and 3 a
+  failure exits with.
+
+Checked at run time: that a challenge's own mail follows its rule, and that a bag has fewer than 2^31
+letters.
 
 Measured by hand: about 200 million ticks a second, or 3 million with a trace. Memory stayed under
 1 MB for 15 billion ticks, and for 35 million with a trace.
