@@ -6,8 +6,8 @@
 - SPEC.md doesn't say what a busy clerk does with a second capsule. Here he starts on it too, since
   that's the only way for every answer to land on its promised tick.
 - Should `heaviest` get a bag whose largest letter is the first of several? It has none, so a program
-  that ignores the first letter unless it's the only one is `solved`. It's left that way, since the
-  bags are fixed and a new one would change the express time.
+  that ignores the first letter unless it's the only one passes, and is even `express`. It's left
+  that way, since the bags are fixed and a new one would change the express time.
 
 ## Rules that must always hold
 1. Every answer lands on exactly the tick promised, however many clerks are busy. Until then the
