@@ -203,7 +203,7 @@ fn spare_moves(name: Str, challenge: Challenge) -> List<Text> {
   for at, move in program {
     if move.to == :bin { continue }
     broken = program[..at] + [Move { from: :number, to: :bin }] + program[at + 1..]
-    if bags.all(bag => judge.run(broken, bag, 5000).ending == :delivered) { spare.push("{move}") }
+    if bags.all(bag => delivers(broken, bag)) { spare.push("{move}") }
   }
 
   spare
@@ -217,4 +217,102 @@ test "a solution that's broken by leaving out a move doesn't get through the bag
   // Without these, each round starts again from move 0, which is slower but still right.
   expect spare_moves("forward", :forward) == ["4 -> jump.in"]
   expect spare_moves("postage-patient", :postage) == ["2 -> jump.in"]
+}
+
+// Whether the bags find out this program, which is wrong on `mail`.
+fn finds_out(challenge: Challenge, mail: Mail, text: Str) -> Bool {
+  program = listing.parse(text)
+  expect not delivers(program, challenge.bag(mail) else panic("the mail follows the rule"))
+  not challenge.bags().all(bag => delivers(program, bag))
+}
+
+fn delivers(program: [Move], bag: Bag) -> Bool {
+  judge.run(program, bag, 5000).ending == :delivered
+}
+
+test "heaviest finds out a program that never compares with the first letter" {
+  expect finds_out(:heaviest, [9, 4], """
+            inbox -> a              # It should go to less.in too.
+            next -> jump.in
+            unread -> jump.if
+            wait
+            wait
+            a -> outbox
+            0 -> bell
+    next:   inbox -> b
+            b -> less.go
+            record -> jump.in
+            wait
+            less.out -> jump.if
+            next -> jump.in
+            unread -> jump.if
+            wait
+            wait
+            a -> outbox
+            0 -> bell
+    record: b -> less.in
+            b -> a
+            a -> outbox
+            0 -> bell
+    """)
+}
+
+test "heaviest finds out a program that tells the comparer of a record one tick late" {
+  expect finds_out(:heaviest, [1, 9, 5], """
+    next:   inbox -> b
+            b -> less.go
+            a -> less.in            # The comparer has already started.
+            record -> jump.in
+            less.out -> jump.if
+            next -> jump.in
+            unread -> jump.if
+            wait
+            wait
+            a -> outbox
+            0 -> bell
+    record: b -> a
+            wait
+            a -> outbox
+            0 -> bell
+    """)
+}
+
+test "forward finds out a program that reads the adder one tick early" {
+  expect finds_out(:forward, [1, 2], """
+            -1 -> add.in
+            unread -> add.go
+            -2 -> add.in
+            next -> jump.in
+    next:   add.out -> jump.if
+            inbox -> outbox
+            unread -> add.go        # This lands a tick after it's wanted.
+            0 -> bell
+    """)
+}
+
+test "returns finds out a program that only takes an odd number of letters" {
+  expect finds_out(:returns, [1, 2], """
+            unread -> a
+            1 -> add.in
+            1 -> file.in
+            odd -> jump.go
+            1 -> add.go
+            even -> jump.in
+    even:   inbox -> file.go        # This might have been the last letter.
+            add.out -> file.in
+            add.out -> add.go
+    odd:    inbox -> file.go
+            unread -> jump.if
+            add.out -> file.in
+            add.out -> add.go
+            a -> fetch.go
+            -1 -> add.in
+            a -> add.go
+            fetch -> jump.in
+    fetch:  add.out -> fetch.go
+            add.out -> jump.if
+            add.out -> add.go
+            fetch.out -> outbox
+            0 -> bell
+    """)
 }
