@@ -1,5 +1,5 @@
 import ./listing
-import ./moves { Move }
+import ./moves { Move, Target }
 
 fn expected(challenge: Challenge, mail: Mail) -> List<i32>? { challenge.bag(mail)?.expected }
 
@@ -133,13 +133,53 @@ test "the bags catch the likely mistakes and shortcuts" {
 
 type Oddity = zero | negative | huge_product | huge_sum
 
+// An overlapped loop goes wrong as it starts up, and an unrolled one on an odd or an even count.
+test "each challenge has a bag with the least work that it allows, and one with a round more" {
+  for (challenge, least, next) in [
+    (Challenge.forward, 1, 2),
+    (:postage, 6, 8),
+    (:heaviest, 1, 2),
+    (:returns, 1, 2),
+  ] {
+    sizes = all_mail(challenge).map(mail => Int(mail.size))
+    expect sizes.has(least) and sizes.has(next)
+  }
+
+  expect all_mail(:ledger).has([1]) and all_mail(:ledger).has([2])
+}
+
+// Only one letter reaches heaviest's answer, so its long bags say little about the others.
+test "heaviest catches a letter near either end that's overlooked among several" {
+  (is_from_end, distance) = (each(false, true), each(0, 1))
+  expect catches(:heaviest, mail => {
+    var letters = if is_from_end { mail.reversed() } else { copy mail }
+    if letters.size > 2 { _ = letters.remove(distance) }
+    largest(letters)
+  })
+}
+
+test "heaviest catches a comparison with a record that's out of date" {
+  lag = each(1, 2, 3)
+  expect catches(:heaviest, mail => {
+    // records[n] is the record after n letters.
+    var records: List<i32> = [0]
+    for at, letter in mail {
+      records.push(if records[max(at - lag, 0)] < letter { letter } else { records[at] })
+    }
+
+    [records[mail.size]]
+  })
+}
+
 const solutions = embed "../solutions/"
 
-fn solution(name: Str) -> List<Move> {
+fn solution_text(name: Str) -> Text {
   (_, bytes) =
     solutions.first_where(((file, _)) => file == "{name}.moves") else panic("no such solution")
-  listing.parse(bytes.utf8_lossy())
+  bytes.utf8_lossy()
 }
+
+fn solution(name: Str) -> List<Move> { listing.parse(solution_text(name)) }
 
 // How long a solution takes over these bags, all of which it has to deliver.
 fn ticks_taken(name: Str, challenge: Challenge, bags: [Bag]) -> Int {
@@ -217,6 +257,54 @@ test "a solution that's broken by leaving out a move doesn't get through the bag
   // Without these, each round starts again from move 0, which is slower but still right.
   expect spare_moves("forward", :forward) == ["4 -> jump.in"]
   expect spare_moves("postage-patient", :postage) == ["2 -> jump.in"]
+}
+
+// The solution with any one move out of place, or with any one desk started at a stray number.
+fn slips(name: Str) -> List<List<Move>> {
+  program = solution(name)
+  var slipped = List<List<Move>>()
+  for from, move in program {
+    others = program[..from] + program[from + 1..]
+    for to in 0..=others.size { slipped.push(others[..to] + [move] + others[to..]) }
+  }
+
+  for desk in Target.all {
+    for number in [-1, 1, 2] {
+      slipped.push(listing.parse("{number} -> {desk.label}\n{solution_text(name)}"))
+    }
+  }
+
+  slipped
+}
+
+// A bag for all mail of up to four letters from 0 to 2, and for one of each size up to twelve.
+fn short_bags(challenge: Challenge) -> List<Bag> {
+  var mails = List<Mail>()
+  for size in 1..=4 {
+    for digits in 0..3.pow(size) {
+      mails.push(List.filled_by(size, at => i32(digits / 3.pow(at) % 3)))
+    }
+  }
+
+  for size in 5..=12 { mails.push(List.filled_by(size, at => i32(at + 1))) }
+  mails.filter_map(mail => challenge.bag(mail))
+}
+
+// This leaves out ledger, whose long bag needs the built program's speed.
+test "a solution with a slip in it gets through the bags only if it's right on all short mail" {
+  (name, challenge) = each(
+    ("forward", Challenge.forward),
+    ("postage-patient", Challenge.postage),
+    ("postage-overlapped", Challenge.postage),
+    ("heaviest", Challenge.heaviest),
+    ("returns", Challenge.returns),
+  )
+
+  (bags, others) = (challenge.bags(), short_bags(challenge))
+  for program in slips(name) {
+    if not bags.all(bag => delivers(program, bag)) { continue }
+    expect others.first_where(bag => not delivers(program, bag)) is none
+  }
 }
 
 // Whether the bags find out this program, which is wrong on `mail`.
