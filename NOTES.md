@@ -5,9 +5,9 @@
   solution. Here both solve a challenge, and only a fast one earns the verdict `express`.
 - SPEC.md doesn't say what a busy clerk does with a second capsule. Here he starts on it too, since
   that's the only way for every answer to land on its promised tick.
-- Should `heaviest` get a bag whose largest letter is the first of several? It has none, so a program
-  that ignores the first letter unless it's the only one passes, and is even `express`. It's left
-  that way, since the bags are fixed and a new one would change the express time.
+- Should a program that memorizes the answers pass? It does, since the bags are fixed, and on `ledger`
+  it's express by millions of ticks. Bags drawn from the program's own bytes would stop that, and
+  still repeat for one program, but two players' times would no longer be for the same mail.
 
 ## Rules that must always hold
 1. Every answer lands on exactly the tick promised, however many clerks are busy. Until then the
@@ -20,7 +20,7 @@
 7. Every challenge can be solved in its express time.
 
 ## Other rules
-- A challenge's bags and limit never change, so a program that memorizes all of their answers passes.
+- A challenge's bags and limit are the same in every run, and for every program.
 - Judging stops at the first wrong letter or fault. The tick count is then the total so far, and
   includes that tick. A trace has no line for a tick that faults.
 - Running past the last move is a fault, even if a jump is on its way.

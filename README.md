@@ -21,7 +21,8 @@ A program is bytes, four to a move: the desk that it's from, the desk that it's 
 bag 1: delivered in 14 ticks
 bag 2: delivered in 6 ticks
 bag 3: delivered in 402 ticks
-solved: 422 ticks (the express time is 327)
+bag 4: delivered in 10 ticks
+solved: 432 ticks (the express time is 338)
 ```
 
 `assemble` makes the same bytes from a listing:
@@ -110,8 +111,8 @@ are to be printed. These are only tested:
 - The words and numbers as they're printed, and the lines of a trace. For random programs, every
   line of the trace and the exact fault are compared with a plain model's.
 - That the bags and the limits stay as they are, and that the bags are hard to pass by luck: the long
-  ones are varied, and likely mistakes and broken solutions are caught. That isn't every mistake,
-  and a program that memorizes the answers passes.
+  ones are varied, the short ones include the smallest jobs, and a range of likely slips is caught.
+  That isn't every mistake, and a program that memorizes the answers passes.
 - That each express time can be met.
 - That a traced run's memory stays flat. test/memory.sh compares the built program's peak at 10,000
   ticks and at 5 million, or 100 million without a trace. It's skipped without GNU time.

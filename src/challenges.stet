@@ -4,14 +4,14 @@ import ./judge { Bag, Limit, Mail }
 
 // `express` is the time to match for all of the bags together, and `limit` cuts off each bag.
 pub table Challenge | express: Size | limit: Limit | task: Str                            | mail_rule: Str {
-  forward           | 327           | 100_000      | "Post every letter, in order."       | "one letter or more"
+  forward           | 338           | 100_000      | "Post every letter, in order."       | "one letter or more"
   postage           | 541           | 100_000
     | "Each parcel is a weight and then a rate. Post weight * rate + 10 for each."
     | "three pairs of letters or more"
-  heaviest          | 1_853         | 100_000      | "Post the largest letter."
+  heaviest          | 1_951         | 100_000      | "Post the largest letter."
     | "one letter or more, and none is negative"
-  returns           | 2_102         | 100_000      | "Post the letters in reverse order." | "from 1 to 255 letters"
-  ledger            | 35_000_043    | 200_000_000
+  returns           | 2_128         | 100_000      | "Post the letters in reverse order." | "from 1 to 255 letters"
+  ledger            | 35_000_062    | 200_000_000
     | "Start x at 0. For each k from n down to 1, set x to 31 * x + k. Post x."
     | "one letter, n, which is at least 1"
 }
@@ -25,14 +25,15 @@ pub fn Challenge.bag(self, take mail: Mail) -> Bag? {
   Bag { expected: @answer(mail), mail }
 }
 
-// The bags that a program is judged on, which never change. The first is short, to be an example.
+// The bags that a program is judged on, which are the same in every run. The first is short, to be
+// an example. The other short ones catch slips that long mail hides.
 pub fn Challenge.bags(self) -> List<Bag> uses nothing {
   claim result.size >= 3
   claim every bag in result { @is_fair(bag.mail) and @is_answer(bag.mail, bag.expected) }
 
   (least, most) = (i32.min_value(), i32.max_value())
   all_mail: List<Mail> = match self {
-    :forward => [[3, 0, -4], [most], scattered(1, 100, least, most)]
+    :forward => [[3, 0, -4], [most], scattered(1, 100, least, most), [-1, 8]]
     :postage => [
       [2, 5, 3, 7, 1, 9],
       [0, 8, -5, 2, 65_536, 65_536, most, 1],
@@ -43,9 +44,13 @@ pub fn Challenge.bags(self) -> List<Bag> uses nothing {
       [7],
       scattered(3, 100, 0, most),
       scattered(4, 100, 0, most).sorted(),
+      [8, 3, 5],
+      [2, 6, 5],
+      [0, 0],
+      [0, 1],
     ]
-    :returns => [[5, 0, 7], [least], scattered(5, 255, least, most)]
-    :ledger => [[3], [1], [5_000_000]]
+    :returns => [[5, 0, 7], [least], scattered(5, 255, least, most), [2, -9]]
+    :ledger => [[3], [1], [5_000_000], [2]]
   }
 
   all_mail.map(mail => @bag(mail) else panic("a challenge's own mail follows its rule"))

@@ -40,14 +40,21 @@ fn fingerprint(mail: [i32]) -> (Int, Int) {
 
 fn all_mail(challenge: Challenge) -> List<List<i32>> { challenge.bags().map(bag => bag.mail) }
 
+fn short_mail(challenge: Challenge) -> List<List<i32>> {
+  all_mail(challenge).filter(mail => mail.size < 100)
+}
+
 // Players compare their times, so a change here is a change to the game.
 test "the bags never change" {
-  expect all_mail(:forward)[..2] == [[3, 0, -4], [2_147_483_647]]
-  expect all_mail(:postage)[..2]
+  expect Challenge.all.map(challenge => all_mail(challenge).map(mail => Int(mail.size)))
+    == [[3, 1, 100, 2], [6, 8, 200], [4, 1, 100, 100, 3, 3, 2, 2], [3, 1, 255, 2], [1, 1, 1, 1]]
+
+  expect short_mail(:forward) == [[3, 0, -4], [2_147_483_647], [-1, 8]]
+  expect short_mail(:postage)
     == [[2, 5, 3, 7, 1, 9], [0, 8, -5, 2, 65_536, 65_536, 2_147_483_647, 1]]
-  expect all_mail(:heaviest)[..2] == [[4, 9, 9, 2], [7]]
-  expect all_mail(:returns)[..2] == [[5, 0, 7], [-2_147_483_648]]
-  expect all_mail(:ledger) == [[3], [1], [5_000_000]]
+  expect short_mail(:heaviest) == [[4, 9, 9, 2], [7], [8, 3, 5], [2, 6, 5], [0, 0], [0, 1]]
+  expect short_mail(:returns) == [[5, 0, 7], [-2_147_483_648], [2, -9]]
+  expect all_mail(:ledger) == [[3], [1], [5_000_000], [2]]
 
   expect long_bags(:forward).map(bag => fingerprint(bag.mail)) == [(100, 937_973_346_087)]
   expect long_bags(:postage).map(bag => fingerprint(bag.mail)) == [(200, 426_035_686_734)]
@@ -278,7 +285,7 @@ fn slips(name: Str) -> List<List<Move>> {
 }
 
 // A bag for all mail of up to four letters from 0 to 2, and for one of each size up to twelve.
-fn short_bags(challenge: Challenge) -> List<Bag> {
+fn trial_bags(challenge: Challenge) -> List<Bag> {
   var mails = List<Mail>()
   for size in 1..=4 {
     for digits in 0..3.pow(size) {
@@ -300,7 +307,7 @@ test "a solution with a slip in it gets through the bags only if it's right on a
     ("returns", Challenge.returns),
   )
 
-  (bags, others) = (challenge.bags(), short_bags(challenge))
+  (bags, others) = (challenge.bags(), trial_bags(challenge))
   for program in slips(name) {
     if not bags.all(bag => delivers(program, bag)) { continue }
     expect others.first_where(bag => not delivers(program, bag)) is none

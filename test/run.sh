@@ -8,9 +8,9 @@ expect_verdict() {
   tail -n 1 out | grep -qxF "$3" || { echo "$2: expected '$3', but got: $(cat out)"; exit 1; }
 }
 
-expect_verdict forward forward 'express: 327 ticks (the express time is 327)'
+expect_verdict forward forward 'express: 338 ticks (the express time is 338)'
 expect_verdict postage postage-patient 'solved: 1,293 ticks (the express time is 541)'
 expect_verdict postage postage-overlapped 'express: 541 ticks (the express time is 541)'
-expect_verdict heaviest heaviest 'express: 1,853 ticks (the express time is 1,853)'
-expect_verdict returns returns 'express: 2,102 ticks (the express time is 2,102)'
-expect_verdict ledger ledger 'express: 35,000,043 ticks (the express time is 35,000,043)'
+expect_verdict heaviest heaviest 'express: 1,951 ticks (the express time is 1,951)'
+expect_verdict returns returns 'express: 2,128 ticks (the express time is 2,128)'
+expect_verdict ledger ledger 'express: 35,000,062 ticks (the express time is 35,000,062)'
