@@ -22,19 +22,20 @@ fn mistake(text: Str) -> Text {
 }
 
 test mistake {
-  "wait\n\ninbox outbox"      => "line 3: expected FROM -> TO, or wait"
-  "1 -> divide.go"            => "line 1: there's no desk 'divide.go' to send to"
-  "outbox -> a"               => "line 1: 'outbox' isn't a number, a label or a desk to send from"
-  "number -> a"               => "line 1: 'number' isn't a number, a label or a desk to send from"
-  "-32768 -> a\n32767 -> a"   => "accepted"
-  "32768 -> a"                => "line 1: 32768 isn't between -32768 and 32767"
-  "99999999999999999999 -> a" => "line 1: 99999999999999999999 isn't between -32768 and 32767"
-  "step_2: step_2 -> a"       => "accepted"
-  "x.y: wait"                 => "line 1: 'x.y' can't be a label, which is a word that isn't a desk's name"
-  "x: wait\nx: wait"          => "line 2: there's already a label 'x'"
-  "a: wait"                   => "line 1: 'a' can't be a label, which is a word that isn't a desk's name"
-  "7: wait"                   => "line 1: '7' can't be a label, which is a word that isn't a desk's name"
-  ": wait"                    => "line 1: '' can't be a label, which is a word that isn't a desk's name"
+  "wait\n\ninbox outbox"       => "line 3: expected FROM -> TO, or wait"
+  "1 -> divide.go"             => "line 1: there's no desk 'divide.go' to send to"
+  "outbox -> a"                => "line 1: 'outbox' isn't a number, a label or a desk to send from"
+  "number -> a"                => "line 1: 'number' isn't a number, a label or a desk to send from"
+  "-32768 -> a\n32767 -> a"    => "accepted"
+  "32768 -> a"                 => "line 1: 32768 isn't between -32768 and 32767"
+  "99999999999999999999 -> a"  => "line 1: 99999999999999999999 isn't between -32768 and 32767"
+  "+99999999999999999999 -> a" => "line 1: +99999999999999999999 isn't between -32768 and 32767"
+  "step_2: step_2 -> a"        => "accepted"
+  "x.y: wait"                  => "line 1: 'x.y' can't be a label, which is a word that isn't a desk's name"
+  "x: wait\nx: wait"           => "line 2: there's already a label 'x'"
+  "a: wait"                    => "line 1: 'a' can't be a label, which is a word that isn't a desk's name"
+  "7: wait"                    => "line 1: '7' can't be a label, which is a word that isn't a desk's name"
+  ": wait"                     => "line 1: '' can't be a label, which is a word that isn't a desk's name"
 }
 
 test "a label has to fit in a move" {
