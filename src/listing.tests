@@ -42,3 +42,17 @@ test "a label has to fit in a move" {
   expect mistake("far -> jump.go\n" + "wait\n".repeat(32_767) + "far: wait")
     == "line 1: far isn't between -32768 and 32767"
 }
+
+test "a number of any length and sign is either read or said to be out of range" (number: i16) {
+  (sign, zeros) = (each("", "+", "-"), each(0, 1, 5, 19, 40))
+  size = Int(number).abs()
+  word = "{sign}{size}{"0".repeat(zeros)}"
+
+  // Five zeros put any number but 0 out of range, so more make no difference.
+  value = (if sign == "-" { -size } else { size }) * 10.pow(min(zeros, 5))
+  if -32_768 <= value <= 32_767 {
+    expect parse("{word} -> a").map(move => Int(move.number)) == [value]
+  } else {
+    expect mistake("{word} -> a") == "line 1: {word} isn't between -32768 and 32767"
+  }
+}
