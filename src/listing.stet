@@ -82,6 +82,6 @@ fn parse_move(text: Str, labels: Map<Text, Int>) -> Move fails Problem {
 }
 
 fn is_numeral(word: Str) -> Bool {
-  digits = word.trim_prefix("-")
+  digits = word.strip_prefix("+") else word.trim_prefix("-")
   not digits.is_empty() and digits.bytes.all(byte => byte.is_digit())
 }
