@@ -90,7 +90,8 @@ Proved, for every program and all mail, with or without a trace:
   each letter once, in order. A tick faults exactly when it needs a letter, a pigeonhole or a move
   that isn't there, and says which.
 - **Refusal.** Bytes are accepted exactly when they're whole moves between desks that exist, with no
-  stray number, and each is read as the move that it names. Nothing of a refused program is run.
+  stray number. Each is read by the table that `desks` prints. A refusal names the first bad move and
+  a true flaw in it, and nothing of a refused program is run.
 - **A bag** is delivered exactly when the program posts the right letters, and no others, and rings
   the bell within the limit. Its tick count is the tick on which the run ended.
 - **The limit.** A run is cut off exactly when it reaches the limit with no bell, fault or wrong

@@ -83,6 +83,12 @@ pub fn decode(bytes: [u8]) -> List<Move> fails Refusal {
       and every at in 0..result.size { is_written_at(result[at], bytes, 4 * at) }
   }
 
+  // A refusal blames the first move that's at fault, for something that's true of it.
+  claim if fails refusal {
+    has_flaw(bytes, 4 * refusal.at, refusal.flaw)
+      and every at in 0..refusal.at { is_move(bytes, 4 * at) }
+  }
+
   var program = List<Move>()
   for at in 0..bytes.size / move_size {
     start = at * move_size
@@ -99,12 +105,33 @@ pub fn decode(bytes: [u8]) -> List<Move> fails Refusal {
   program
 }
 
-// This lists the codes again, so that a slip in one of the tables fails the proof.
+// These list the codes again, so that a table that gains or loses one fails the proof. Which desk
+// has which code is taken from the tables.
+spec fn is_source(code: u8) -> Bool {
+  code is 0x00..=0x02 | 0x0a..=0x0d | 0x12 | 0x22 | 0x32 | 0x42
+}
+
+spec fn is_target(code: u8) -> Bool {
+  code is 0x03..=0x05 | 0x0a..=0x0d | 0x10 | 0x11 | 0x20 | 0x21 | 0x30 | 0x31 | 0x41 | 0x50 | 0x51
+    | 0x60..=0x62
+}
+
+spec fn has_stray_number(bytes: [u8], start: Int) -> Bool {
+  bytes[start] != 0 and (bytes[start + 2] != 0 or bytes[start + 3] != 0)
+}
+
 spec fn is_move(bytes: [u8], start: Int) -> Bool {
-  bytes[start] is 0x00..=0x02 | 0x0a..=0x0d | 0x12 | 0x22 | 0x32 | 0x42
-    and bytes[start + 1] is 0x03..=0x05 | 0x0a..=0x0d | 0x10 | 0x11 | 0x20 | 0x21 | 0x30 | 0x31
-      | 0x41 | 0x50 | 0x51 | 0x60..=0x62
-    and (bytes[start] == 0 or (bytes[start + 2] == 0 and bytes[start + 3] == 0))
+  is_source(bytes[start]) and is_target(bytes[start + 1]) and not has_stray_number(bytes, start)
+}
+
+spec fn has_flaw(bytes: [u8], start: Int, flaw: Flaw) -> Bool {
+  is_whole = start + 4 <= bytes.size
+  match flaw {
+    :no_source(code) => is_whole and code == bytes[start] and not is_source(code)
+    :no_target(code) => is_whole and code == bytes[start + 1] and not is_target(code)
+    :stray_number => is_whole and has_stray_number(bytes, start)
+    :incomplete => start < bytes.size and not is_whole
+  }
 }
 
 spec fn is_written_at(move: Move, bytes: [u8], start: Int) -> Bool {
