@@ -56,3 +56,41 @@ test "a number of any length and sign is either read or said to be out of range"
     expect mistake("{word} -> a") == "line 1: {word} isn't between -32768 and 32767"
   }
 }
+
+// Players keep their programs as bytes. The proofs take each desk's name and byte from the tables.
+test "every desk's name has its byte" {
+  shelves = [("a", 0x0a), ("b", 0x0b), ("c", 0x0c), ("d", 0x0d)]
+  sources = [
+    ("0", 0x00),
+    ("inbox", 0x01),
+    ("unread", 0x02),
+    ("add.out", 0x12),
+    ("mul.out", 0x22),
+    ("less.out", 0x32),
+    ("fetch.out", 0x42),
+  ]
+
+  targets = [
+    ("outbox", 0x03),
+    ("bin", 0x04),
+    ("bell", 0x05),
+    ("add.in", 0x10),
+    ("add.go", 0x11),
+    ("mul.in", 0x20),
+    ("mul.go", 0x21),
+    ("less.in", 0x30),
+    ("less.go", 0x31),
+    ("fetch.go", 0x41),
+    ("file.in", 0x50),
+    ("file.go", 0x51),
+    ("jump.in", 0x60),
+    ("jump.go", 0x61),
+    ("jump.if", 0x62),
+  ]
+
+  for (source, from) in sources[..] + shelves[..] {
+    for (target, to) in targets[..] + shelves[..] {
+      expect moves.encode(parse("{source} -> {target}")) == [u8(from), u8(to), 0, 0]
+    }
+  }
+}
