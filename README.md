@@ -75,7 +75,8 @@ solutions/ has an express solution to each challenge, so look only if you want i
 | `refused` | The bytes name a desk that doesn't exist, or aren't whole, valid moves | 3 |
 
 `assemble` exits with 3 for a mistake in a listing. A bad command line, a file that can't be read or
-output that can't be written exits with 2.
+output that can't be written exits with 2. The exceptions are a closed pipe, as after `| head`, which
+is 141, and `--help` that can't be written, which is 101.
 
 ## What's proved, and what's tested
 
@@ -117,6 +118,7 @@ are to be printed. These are only tested:
 - That each express time can be met.
 - That a traced run's memory stays flat. test/memory.sh compares the built program's peak at 10,000
   ticks and at 5 million, or 100 million without a trace. It's skipped without GNU time.
+- That each desk's name and byte are the right ones.
 - The assembler, the handbook, reading the command line and `--mail`, and which of 1, 2 and 3 a
   failure exits with.
 
