@@ -1,13 +1,7 @@
 # Notes
 
 ## Open questions
-- SPEC.md says that programs "win" by exploiting delays, and also that a patient program is a
-  solution. Here both solve a challenge, and only a fast one earns the verdict `express`.
-- SPEC.md doesn't say what a busy clerk does with a second capsule. Here he starts on it too, since
-  that's the only way for every answer to land on its promised tick.
-- Should a program that memorizes the answers pass? It does, since the bags are fixed, and on `ledger`
-  it's express by millions of ticks. Bags drawn from the program's own bytes would stop that, and
-  still repeat for one program, but two players' times would no longer be for the same mail.
+None.
 
 ## Rules that must always hold
 1. Every answer lands on exactly the tick promised, however many clerks are busy. Until then the
@@ -15,12 +9,20 @@
 2. The same program and mail always give the same run, with or without a trace.
 3. A program that names a desk that doesn't exist is refused before any of it runs.
 4. A program that never finishes is cut off, and one that finishes within the limit never is.
-5. A challenge counts as solved only if the program posts exactly the right letters for every bag.
-6. A long run takes no more memory than a short one.
-7. Every challenge can be solved in its express time.
+5. A challenge or a sheet counts as solved only if the program posts exactly the right letters for
+   every bag. For an open bag, which only `set` takes, any letters are right, up to 10,000 of them.
+6. A long run takes no more memory than a short one, but for the answers that `set` has to print.
+7. The five challenges, and sheets as `set` prints them, can be solved in their express times. A time
+   or an answer that's written by hand is taken on trust.
+8. The program that a sheet was set with earns `express` on it, in exactly the express time. Setting
+   it again with that program changes nothing.
+9. Playing a built-in challenge's sheet gives exactly what `run` gives.
+
+Rules 1 to 6 hold for `run`, `play` and `set` alike.
 
 ## Other rules
-- A challenge's bags and limit are the same in every run, and for every program.
+- A challenge's bags and limit are the same in every run, and for every program, so that times can be
+  compared. So a program that memorizes the answers passes.
 - Judging stops at the first wrong letter or fault. The tick count is then the total so far, and
   includes that tick. A trace has no line for a tick that faults.
 - Running past the last move is a fault, even if a jump is on its way.
@@ -28,3 +30,12 @@
 - A bag from `--mail` has to follow the challenge's rule for mail, and can't earn `express`.
 - In a listing, a line has at most one label, which is a letter and then letters, digits or
   underscores, and isn't a desk's name.
+- A sheet is checked whole before the program is read, even the lines that `--limit` or `set` replace.
+  In `play`, an open bag is a bad line like any other, so the first of them all is the one that's named.
+- A sheet may begin with a byte order mark, and its last line needs no line ending. A line that isn't
+  UTF-8 is bad, even if it's a comment.
+- On a sheet, a line's name is in lower case, with the colon right after it. `=>` needs no spaces
+  around it. Only spaces and tabs are blank, so a form feed or a stray CR among numbers is a mistake.
+- A finished sheet's lines end in LF. The exception is a task whose own text ends in a CR, whose line
+  ends in CR LF so that it reads back the same.
+- If `set` can't write its report, it stops as `play` would, and prints no sheet.
