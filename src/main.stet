@@ -8,6 +8,7 @@ import ./judge { Limit, Mail }
 import ./listing
 import ./moves
 import ./session { Plan, Verdict }
+import ./sheets { Sheet }
 
 // The Pneumatic Post Office, a puzzle whose programs only send capsules between desks.
 type Command =
@@ -15,6 +16,7 @@ type Command =
   | desks  // list the desks, their bytes and the clerks' delays
   | assemble(listing: cli.FileOrDash)  // turn a listing of moves into bytes, on standard output
   | run(challenge: Challenge, program: cli.FileOrDash, RunOptions)  // judge a program's bytes
+  | sheet(challenge: Challenge)  // print a challenge as a sheet
 
 data RunOptions {
   mail: Text?,    // use one bag of these numbers, in place of the challenge's bags
@@ -31,6 +33,11 @@ fn read(file: cli.FileOrDash) -> List<u8> { io.reader_or_stdin(file.path()).read
 
 fn show(output: [u8]) -> u8 {
   io.with_stdout(print => print(output))
+  0
+}
+
+fn show_sheet(sheet: Sheet) -> u8 {
+  io.with_stdout(print => sheets.write(sheet, print))
   0
 }
 
@@ -103,6 +110,7 @@ fn main() -> u8 {
       :desks => show(handbook.desks())
       :assemble(file) => assemble(file)
       :run(challenge, file, options) => run(challenge, file, options)
+      :sheet(challenge) => show_sheet(sheets.of(challenge))
     }
   } catch e {
     io.report(trouble, "post: {e}")

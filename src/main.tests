@@ -182,3 +182,19 @@ test "a reader that goes away ends the tool with 141" with scenarios {
     expect process.wait_for_exit(1m) == 141
   })
 }
+
+test "sheet prints a challenge with all of its bags" with scenarios {
+  with_tool(() => {
+    expect run_command("sheet ledger") == printed(0, [
+      "task: Start x at 0. For each k from n down to 1, set x to 31 * x + k. Post x.",
+      "limit: 200000000",
+      "express: 35000062",
+      "bag: 3 => 2946",
+      "bag: 1 => 1",
+      "bag: 5000000 => -775546272",
+      "bag: 2 => 63",
+    ])
+
+    expect run_command("sheet juggling").exit_code == 2
+  })
+}
