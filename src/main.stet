@@ -74,10 +74,7 @@ fn make_plan(challenge: Challenge, options: RunOptions) -> Plan fails BadMail {
     else return Plan { bags: challenge.bags(), express: challenge.express, limit, has_trace }
 
   var mail: Mail = []
-  for word in text.words() {
-    number = word.to_int() else fail :not_numbers
-    mail.push(i32.of(number) else fail :not_numbers)
-  }
+  for word in text.words() { mail.push(judge.parse_letter(word) else fail :not_numbers) }
 
   bag = challenge.bag(mail) else fail :breaks_rule
   Plan { bags: [bag], express: none, limit, has_trace }

@@ -6,7 +6,11 @@
 //   bag: 1 2 3 => 2 4 6
 //   bag: -5 => -10
 import ./challenges { Challenge }
-import ./judge { Bag, Limit }
+import ./judge { Bag, Limit, Mail }
+
+const max_letters = 10_000  // This is for each side of a bag.
+const default_limit = 100_000
+const blanks = ascii_set(" \t")
 
 // The ticks to match for all of the bags together.
 pub type ExpressTime = Int where it >= 1
@@ -24,7 +28,8 @@ pub fn of(challenge: Challenge) -> Sheet {
 }
 
 pub fn write<E>(sheet: Sheet, print: fn([u8]) fails E) fails E {
-  print("task: {sheet.task}\n")
+  // Before a bare LF, a task's own CR would be read back as part of the line's ending.
+  print("task: {sheet.task}{if sheet.task.ends_with("\r") { "\r\n" } else { "\n" }}")
   print("limit: {sheet.limit}\n")
   if sheet.express is some(time) { print("express: {time}\n") }
   for bag in sheet.bags {
@@ -34,3 +39,109 @@ pub fn write<E>(sheet: Sheet, print: fn([u8]) fails E) fails E {
 
 // Each number brings the space before it, so that an empty side leaves none.
 fn side_text(letters: [i32]) -> Text { letters.map(letter => " {letter}").join("") }
+
+pub type Mistake = bad_line(line: Int, problem: Problem) | no_task | no_bag | no_task_or_bag
+
+pub type Problem =
+  | not_utf8
+  | unknown_line
+  | repeated(name: Text)
+  | empty_task
+  | not_ticks(name: Text)
+  | not_a_letter(Text)
+  | too_many_letters
+  | open_bag
+
+pub Mistake is Shown {
+  fn text(self) -> Text {
+    match self {
+      :bad_line(line, problem) => "line {line}: {problem.message()}"
+      :no_task => "the sheet has no task"
+      :no_bag => "the sheet has no bag"
+      :no_task_or_bag => "the sheet has no task and no bag"
+    }
+  }
+}
+
+fn Problem.message(self) -> Text {
+  match self {
+    :not_utf8 => "this isn't UTF-8"
+    :unknown_line => "expected task:, limit:, express: or bag:"
+    :repeated(name) => "'{name}' was given already"
+    :empty_task => "the task is empty"
+    :not_ticks(name) => "'{name}' has to be an integer from 1 to {Int.max_value()}"
+    :not_a_letter(word) => "'{word}' isn't a 32-bit number"
+    :too_many_letters => "a side of a bag has at most {max_letters.with_commas()} numbers"
+    :open_bag => "this bag has no answer yet, so the sheet has to be set first"
+  }
+}
+
+// What the lines so far have said.
+type Reading {
+  task: Text? = none,
+  limit: Limit? = none,
+  express: ExpressTime? = none,
+  bags: List<Bag> = [],
+}
+
+pub fn parse(bytes: [u8]) -> Sheet fails Mistake {
+  var reading = Reading {}
+
+  // Each line is decoded by itself, so that bad UTF-8 can't hide a mistake on an earlier one.
+  for index, line in (bytes.strip_prefix("\u{feff}") else bytes).lines() {
+    reading.add(line) catch problem { fail :bad_line(index + 1, problem) }
+  }
+
+  Reading { task, limit, express, bags } = take reading
+  if bags.is_empty() {
+    fail if task is none { Mistake.no_task_or_bag } else { :no_bag }
+  }
+
+  Sheet { task: task else fail :no_task, limit: limit else default_limit, express, bags }
+}
+
+fn Reading.add(edit self, bytes: [u8]) fails Problem {
+  line = (bytes.utf8() else fail :not_utf8).trim_chars(blanks)
+  if line.is_empty() or line.starts_with("#") { return }
+
+  (name, some(rest)) = line.cut(':') else fail :unknown_line
+  value = rest.trim_chars(blanks)
+  match name {
+    "task" => {
+      if @task is not none { fail :repeated(name) }
+      if value.is_empty() { fail :empty_task }
+      @task = value
+    }
+    "limit" => {
+      if @limit is not none { fail :repeated(name) }
+      @limit = parse_ticks(name, value)
+    }
+    "express" => {
+      if @express is not none { fail :repeated(name) }
+      @express = parse_ticks(name, value)
+    }
+    "bag" => @bags.push(parse_bag(value))
+    else => fail :unknown_line
+  }
+}
+
+fn parse_ticks(name: Str, value: Str) -> Limit fails Problem {
+  if value.to_int() is some(ticks) and ticks >= 1 { ticks } else { fail :not_ticks(name) }
+}
+
+fn parse_bag(value: Str) -> Bag fails Problem {
+  (left, right) = value.cut_text("=>")
+  Bag { mail: parse_side(left), expected: parse_side(right else fail :open_bag) }
+}
+
+fn parse_side(text: Str) -> Mail fails Problem {
+  var letters: Mail = []
+  for word in text.split_in(blanks) {
+    if word.is_empty() { continue }
+    letter = judge.parse_letter(word) else fail :not_a_letter(word)
+    if letters.size == max_letters { fail :too_many_letters }
+    letters.push(letter)
+  }
+
+  letters
+}

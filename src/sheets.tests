@@ -23,3 +23,96 @@ test "a sheet is written with single spaces, and none at the end of a line" {
 
     """
 }
+
+// What a player is told about these bytes.
+fn complaint(bytes: [u8]) -> Text {
+  _ = parse(bytes) catch mistake { return "{mistake}" }
+  "none"
+}
+
+test "lines come in any order, among comments, blanks and both line endings" {
+  text = "\u{feff}# A sheet\r\n\tbag:\t+1  -02\t3=>4 \r\n \t\n  # bag: x\nexpress:7\n"
+    + " task: \tSay: #1  => é. \nlimit: +020\t\nbag: =>"
+  expect parse(text) == Sheet {
+    task: "Say: #1  => é.",
+    limit: 20,
+    express: 7,
+    bags: [Bag { mail: [1, -2, 3], expected: [4] }, Bag { mail: [], expected: [] }],
+  }
+}
+
+test "the limit is 100000 if it's left out, and there needn't be an express time" {
+  sheet = parse("task: t\nbag: 1 => 1\n")
+  expect sheet.limit == 100_000 and sheet.express is none
+}
+
+test "numbers reach as far as they do on the command line" {
+  most = "9223372036854775807"
+  sheet = parse("task: t\nlimit: {most}\nexpress: {most}\nbag: -2147483648 => 2147483647")
+  expect sheet.limit == Int.max_value() and sheet.express == Int.max_value()
+  expect sheet.bags == [Bag { mail: [i32.min_value()], expected: [i32.max_value()] }]
+}
+
+test complaint {
+  ""                              => "the sheet has no task and no bag"
+  "task: t\n# bag: =>"            => "the sheet has no bag"
+  "limit: 5\nbag: =>"             => "the sheet has no task"
+  "task: \t"                      => "line 1: the task is empty"
+  "task: t\ntask: t"              => "line 2: 'task' was given already"
+  "limit: 5\n\nlimit: 5"          => "line 3: 'limit' was given already"
+  "express: 5\r\n#\r\nexpress: 5" => "line 3: 'express' was given already"
+  "bag: 1\nlimit: 0"              => "line 1: this bag has no answer yet, so the sheet has to be set first"
+  "bag:"                          => "line 1: this bag has no answer yet, so the sheet has to be set first"
+  "bag: 1 => 2 => 3"              => "line 1: '=>' isn't a 32-bit number"
+  "bag: 1 = > 2"                  => "line 1: '=' isn't a 32-bit number"
+}
+
+test "any other kind of line is a mistake" {
+  line = each("task", "Task: t", "task : t", "mail: 1", ": t", "1 => 1", "\u{c}", "\u{feff}task: t")
+  expect parse("bag: =>\n{line}\n") fails :bad_line(2, :unknown_line)
+}
+
+test "a limit or an express time is one whole number, and at least 1" {
+  name = each("limit", "express")
+  value = each("", "0", "-1", "1,000", "1_000", "1 2", "1.0", "5 # five", "9223372036854775808")
+  expect complaint("{name}: {value}")
+    == "line 1: '{name}' has to be an integer from 1 to 9223372036854775807"
+}
+
+test "a letter is a 32-bit number" {
+  word = each("x", "1,2", "2147483648", "-2147483649", "-", "#", "1\r2", "1\u{c}2", "1\u{a0}2")
+  line = each("bag: 1 {word} => 1", "bag: 1 => {word} 1")
+  expect complaint(line) == "line 1: '{word}' isn't a 32-bit number"
+}
+
+test "each side of a bag has up to 10,000 numbers" {
+  full = " 7".repeat(10_000)
+  sevens = List.filled(10_000, i32(7))
+  expect parse("task: t\nbag:{full} =>{full}").bags == [Bag { mail: sevens, expected: sevens }]
+  expect complaint(each("bag:{full} 7 =>", "bag: =>{full} 7"))
+    == "line 1: a side of a bag has at most 10,000 numbers"
+}
+
+test "a line that isn't UTF-8 is bad, but doesn't hide an earlier mistake" {
+  expect complaint(concat(["task: t\n# ", [u8(0xff)]])) == "line 2: this isn't UTF-8"
+  expect complaint(concat(["task:\n# ", [u8(0xff)]])) == "line 1: the task is empty"
+}
+
+test "a sheet reads back as it was written" (sheet: Sheet) {
+  // These are the tasks that a line can hold.
+  task = sheet.task.replace("\n", "\r").trim_chars(ascii_set(" \t"))
+  if task.is_empty() { return }
+  expect parse(written(Sheet { ..sheet, task })) == Sheet { ..sheet, task }
+}
+
+test "a task with odd characters at its ends is kept as written" {
+  task = each("t\r", "t \r", "\r", "\rt", "#", "\u{c}t\u{c}", "\u{a0}", "\u{feff}")
+  sheet = parse("bag: =>\ntask: {task} \n")
+  expect sheet.task == task
+  expect parse(written(sheet)) == sheet
+}
+
+test "each challenge's sheet reads back as it was written" {
+  sheet = of(each(Challenge.all))
+  expect parse(written(sheet)) == sheet
+}
