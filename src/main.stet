@@ -16,6 +16,7 @@ type Command =
   | desks  // list the desks, their bytes and the clerks' delays
   | assemble(listing: cli.FileOrDash)  // turn a listing of moves into bytes, on standard output
   | run(challenge: Challenge, program: cli.FileOrDash, RunOptions)  // judge a program's bytes
+  | play(sheet: cli.FileOrDash, program: cli.FileOrDash, PlayOptions)  // judge a program on a sheet
   | sheet(challenge: Challenge)  // print a challenge as a sheet
 
 data RunOptions {
@@ -24,8 +25,14 @@ data RunOptions {
   limit: Limit?,  // cut each bag off after N ticks, in place of the challenge's own limit
 }
 
+data PlayOptions {
+  trace: Bool,    // print each tick's move, and the answers that land on it
+  limit: Limit?,  // cut each bag off after N ticks, in place of the sheet's own limit
+}
+
 Command is cli.Cli
 RunOptions is cli.Cli { mail as "--mail NUMBERS", limit as "--limit N" }
+PlayOptions is cli.Cli { limit as "--limit N" }
 
 const trouble = u8(2)
 
@@ -93,10 +100,23 @@ fn run(challenge: Challenge, file: cli.FileOrDash, options: RunOptions) -> u8 {
     return cli.report(cli.invalid("post", problem.message(challenge)))
   }
 
-  bytes = read(file)
+  show_report(read(file), plan)
+}
+
+fn show_report(bytes: [u8], plan: Plan) -> u8 {
   var exit_code = trouble
   io.with_stdout(print => { exit_code = session.play(bytes, plan, print).exit_code })
   exit_code
+}
+
+fn sheet_plan(take sheet: Sheet, options: PlayOptions) -> Plan {
+  limit = options.limit else sheet.limit
+  Plan { express: sheet.express, bags: sheet.bags, limit, has_trace: options.trace }
+}
+
+fn play(sheet_file: cli.FileOrDash, file: cli.FileOrDash, options: PlayOptions) -> u8 {
+  plan = sheet_plan(sheets.parse(read(sheet_file)), options)
+  show_report(read(file), plan)
 }
 
 fn main() -> u8 {
@@ -107,9 +127,15 @@ fn main() -> u8 {
       :desks => show(handbook.desks())
       :assemble(file) => assemble(file)
       :run(challenge, file, options) => run(challenge, file, options)
+      :play(sheet, file, _) if sheet.file() is none and file.file() is none =>
+        cli.report(cli.invalid("post", "only one of SHEET and PROGRAM can be -"))
+      :play(sheet, file, options) => play(sheet, file, options)
       :sheet(challenge) => show_sheet(sheets.of(challenge))
     }
   } catch e {
-    io.report(trouble, "post: {e}")
+    match e {
+      sheets.Mistake(mistake) => io.report(trouble, "post: {system.unquoted_line("{mistake}")}")
+      io.Error(reason) => io.report(trouble, "post: {reason}")
+    }
   }
 }

@@ -13,8 +13,8 @@ pub table Verdict | word: Str | exit_code: u8 {
   refused         | "refused" | 3
 }
 
-// There's no express time for a player's own mail.
-pub data Plan { bags: List<Bag>, express: Size?, limit: Limit, has_trace: Bool }
+// There's no express time for a player's own mail, and a sheet needn't have one.
+pub data Plan { bags: List<Bag>, express: Int?, limit: Limit, has_trace: Bool }
 
 // The last line of a report. `ticks` is the total for the bags that were run.
 data Score { verdict: Verdict, ticks: Int }
@@ -92,7 +92,7 @@ fn judge_bag<E>(program: [Move], bag: Bag, plan: Plan, print: fn([u8]) fails E) 
   )
 }
 
-fn print_score<E>(score: Score, express: Size?, print: fn([u8]) fails E) fails E {
+fn print_score<E>(score: Score, express: Int?, print: fn([u8]) fails E) fails E {
   line = "{score.verdict.word}: {judge.ticks_text(score.ticks)}"
   if score.verdict is :solved | :express and express is some(time) {
     print("{line} (the express time is {time.with_commas()})\n")
@@ -135,7 +135,7 @@ table failure(ending: Ending) -> Verdict? {
   :cut_off   => :cut_off
 }
 
-fn rank(ticks: Int, express: Size) -> Verdict {
+fn rank(ticks: Int, express: Int) -> Verdict {
   if ticks <= express { :express } else { :solved }
 }
 

@@ -1,11 +1,16 @@
 #!/bin/sh
-# Assembles each of the solutions with the built program, and has it judged.
+# Assembles each of the solutions with the built program, and has it judged, both on its challenge
+# and on that challenge's sheet.
 set -e
 solutions=$(dirname "$0")/../solutions
 
 expect_verdict() {
   "$PROGRAM" assemble "$solutions/$2.moves" | "$PROGRAM" run "$1" - > out
   tail -n 1 out | grep -qxF "$3" || { echo "$2: expected '$3', but got: $(cat out)"; exit 1; }
+
+  "$PROGRAM" assemble "$solutions/$2.moves" > program
+  "$PROGRAM" sheet "$1" | "$PROGRAM" play - program > played
+  diff out played
 }
 
 expect_verdict forward forward 'express: 338 ticks (the express time is 338)'
