@@ -7,6 +7,9 @@ import ./rules { has_rung, history }
 // The desk `unread` has to be able to count the letters.
 pub type Mail = List<i32> where it.size <= i32.max_value()
 
+// The most letters on each side of a sheet's bag.
+pub const max_letters = 10_000
+
 // The most ticks that a run may take.
 pub type Limit = Int where it >= 1
 
@@ -103,6 +106,37 @@ pub inline fn run_watched<E>(
   }
 
   Run { ticks: limit, ending: :cut_off }
+}
+
+// Like `run_watched`, for a bag whose answer isn't known. Returns the bag too, with the letters
+// that were posted as its answer.
+pub inline fn run_open<E>(
+  program: [Move],
+  mail: Mail,
+  limit: Limit,
+  watch: fn(Int, Delivery, Clerks) fails E,
+) -> (Run, Bag) fails E {
+  var post_office = Office.new(), bag = Bag { mail, expected: [] }
+  for done in 0..limit {
+    ticks = done + 1
+    sent = post_office.tick(program, mail) catch fault {
+      return (Run { ticks, ending: :fault(fault) }, bag)
+    }
+
+    watch(ticks, sent, post_office.clerks)
+
+    if sent.move.to == :outbox {
+      if bag.expected.size == max_letters {
+        return (Run { ticks, ending: :extra_letter(sent.capsule) }, bag)
+      }
+
+      bag.expected.push(sent.capsule)
+    } else if sent.move.to == :bell {
+      return (Run { ticks, ending: :delivered }, bag)
+    }
+  }
+
+  (Run { ticks: limit, ending: :cut_off }, bag)
 }
 
 // The program has made a move on each of these ticks, and has done nothing to end its run.

@@ -38,6 +38,18 @@ test "a program may use the last tick of its limit, and no more" {
   expect outcome([idle, idle, ring], [], [], limit: 2) == "still running after 2 ticks"
 }
 
+test "an open bag takes 10,000 letters, and no more" {
+  (size, expected) = each(
+    (10_000, "delivered in 10,001 ticks"),
+    (10_001, "on tick 10,001, one letter too many was posted (10000)"),
+  )
+
+  mail = List.filled_by(size, at => i32(at))
+  (report, bag) = run_open(List.filled(size, forward) + [ring], mail, 20_000, (_, _, _) => {})
+  expect "{report}" == expected
+  expect bag == Bag { mail, expected: mail[..10_000] }
+}
+
 // Purely random moves would fault within a few ticks. So most jumps and pigeonholes here are in
 // range, and the program ends by jumping back to its start.
 fn lively_program(edit rng: random.Rng) -> List<Move> {
@@ -96,6 +108,14 @@ fn compare_with_model(program: [Move], mail: Mail) -> model.History {
 
   // A second run is the same, though nobody is watching it.
   expect run(program, bag, limit) == watched
+
+  // So is one that isn't told the answer, and finds it.
+  var open_steps = List<model.Step>()
+  found = run_open(program, mail, limit, (tick, sent, clerks) => {
+    open_steps.push(read_step(tracing.line(tick, sent, clerks), program))
+  })
+
+  expect found == (watched, bag) and open_steps == steps
   history
 }
 

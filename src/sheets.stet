@@ -6,9 +6,8 @@
 //   bag: 1 2 3 => 2 4 6
 //   bag: -5 => -10
 import ./challenges { Challenge }
-import ./judge { Bag, Limit, Mail }
+import ./judge { Bag, Limit, Mail, max_letters }
 
-const max_letters = 10_000  // This is for each side of a bag.
 const default_limit = 100_000
 const blanks = ascii_set(" \t")
 
