@@ -14,8 +14,13 @@ const blanks = ascii_set(" \t")
 // The ticks to match for all of the bags together.
 pub type ExpressTime = Int where it >= 1
 
-pub data Sheet { task: Text, limit: Limit, express: ExpressTime?, bags: List<Bag> }
+pub data Form<B> { task: Text, limit: Limit, express: ExpressTime?, bags: List<B> }
   where bags.size >= 1
+
+// Every bag on a Sheet has its answer, so it can be played. A Draft has to be set first.
+pub type Sheet = Form<Bag>
+pub type Draft = Form<DraftBag>
+pub type DraftBag = answered(Bag) | open(Mail)
 
 pub fn of(challenge: Challenge) -> Sheet {
   Sheet {
@@ -76,19 +81,24 @@ fn Problem.message(self) -> Text {
 }
 
 // What the lines so far have said.
-type Reading {
+type Reading<B: Owned> {
   task: Text? = none,
   limit: Limit? = none,
   express: ExpressTime? = none,
-  bags: List<Bag> = [],
+  bags: List<B> = [],
 }
 
-pub fn parse(bytes: [u8]) -> Sheet fails Mistake {
-  var reading = Reading {}
+pub fn parse(bytes: [u8]) -> Sheet fails Mistake { parse_form(bytes, parse_answered_bag) }
+
+pub fn parse_draft(bytes: [u8]) -> Draft fails Mistake { parse_form(bytes, parse_bag) }
+
+fn parse_form<B: Owned>(bytes: [u8], read_bag: fn(Str) -> B fails Problem) -> Form<B>
+    fails Mistake {
+  var reading = Reading<B> {}
 
   // Each line is decoded by itself, so that bad UTF-8 can't hide a mistake on an earlier one.
   for index, line in (bytes.strip_prefix("\u{feff}") else bytes).lines() {
-    reading.add(line) catch problem { fail :bad_line(index + 1, problem) }
+    reading.add(line, read_bag) catch problem { fail :bad_line(index + 1, problem) }
   }
 
   Reading { task, limit, express, bags } = take reading
@@ -96,10 +106,10 @@ pub fn parse(bytes: [u8]) -> Sheet fails Mistake {
     fail if task is none { Mistake.no_task_or_bag } else { :no_bag }
   }
 
-  Sheet { task: task else fail :no_task, limit: limit else default_limit, express, bags }
+  Form { task: task else fail :no_task, limit: limit else default_limit, express, bags }
 }
 
-fn Reading.add(edit self, bytes: [u8]) fails Problem {
+fn Reading.add(edit self, bytes: [u8], read_bag: fn(Str) -> B fails Problem) fails Problem {
   line = (bytes.utf8() else fail :not_utf8).trim_chars(blanks)
   if line.is_empty() or line.starts_with("#") { return }
 
@@ -119,7 +129,7 @@ fn Reading.add(edit self, bytes: [u8]) fails Problem {
       if @express is not none { fail :repeated(name) }
       @express = parse_ticks(name, value)
     }
-    "bag" => @bags.push(parse_bag(value))
+    "bag" => @bags.push(read_bag(value))
     else => fail :unknown_line
   }
 }
@@ -128,9 +138,14 @@ fn parse_ticks(name: Str, value: Str) -> Limit fails Problem {
   if value.to_int() is some(ticks) and ticks >= 1 { ticks } else { fail :not_ticks(name) }
 }
 
-fn parse_bag(value: Str) -> Bag fails Problem {
-  (left, right) = value.cut_text("=>")
-  Bag { mail: parse_side(left), expected: parse_side(right else fail :open_bag) }
+fn parse_bag(value: Str) -> DraftBag fails Problem {
+  (left, some(right)) = value.cut_text("=>") else return :open(parse_side(value))
+  :answered(Bag { mail: parse_side(left), expected: parse_side(right) })
+}
+
+fn parse_answered_bag(value: Str) -> Bag fails Problem {
+  :answered(bag) = parse_bag(value) else fail :open_bag
+  bag
 }
 
 fn parse_side(text: Str) -> Mail fails Problem {

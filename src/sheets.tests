@@ -93,6 +93,18 @@ test "each side of a bag has up to 10,000 numbers" {
     == "line 1: a side of a bag has at most 10,000 numbers"
 }
 
+test "a draft may have open bags, which differ from those with empty answers" {
+  expect parse_draft("task: t\nbag: 1 2\nbag: 1 2 =>\nbag:\nbag: =>").bags == [
+    :open([1, 2]),
+    :answered(Bag { mail: [1, 2], expected: [] }),
+    :open([]),
+    :answered(Bag { mail: [], expected: [] }),
+  ]
+
+  expect parse_draft("bag: 1\nlimit: 0") fails :bad_line(2, :not_ticks(_))
+  expect parse_draft("bag:{" 7".repeat(10_001)}") fails :bad_line(1, :too_many_letters)
+}
+
 test "a line that isn't UTF-8 is bad, but doesn't hide an earlier mistake" {
   expect complaint(concat(["task: t\n# ", [u8(0xff)]])) == "line 2: this isn't UTF-8"
   expect complaint(concat(["task:\n# ", [u8(0xff)]])) == "line 1: the task is empty"
@@ -102,7 +114,11 @@ test "a sheet reads back as it was written" (sheet: Sheet) {
   // These are the tasks that a line can hold.
   task = sheet.task.replace("\n", "\r").trim_chars(ascii_set(" \t"))
   if task.is_empty() { return }
-  expect parse(written(Sheet { ..sheet, task })) == Sheet { ..sheet, task }
+  bytes = written(Sheet { ..sheet, task })
+  expect parse(bytes) == Sheet { ..sheet, task }
+
+  bags = sheet.bags.map(bag => DraftBag.answered(bag))
+  expect parse_draft(bytes) == Draft { task, limit: sheet.limit, express: sheet.express, bags }
 }
 
 test "a task with odd characters at its ends is kept as written" {
