@@ -2,6 +2,7 @@
 import cli
 import io
 import system
+import unix { Stderr }
 import ./challenges { Challenge }
 import ./handbook
 import ./judge { Limit, Mail }
@@ -17,6 +18,8 @@ type Command =
   | assemble(listing: cli.FileOrDash)  // turn a listing of moves into bytes, on standard output
   | run(challenge: Challenge, program: cli.FileOrDash, RunOptions)  // judge a program's bytes
   | play(sheet: cli.FileOrDash, program: cli.FileOrDash, PlayOptions)  // judge a program on a sheet
+  // finish a sheet from a solution
+  | set(sheet: cli.FileOrDash, program: cli.FileOrDash, SetOptions)
   | sheet(challenge: Challenge)  // print a challenge as a sheet
 
 data RunOptions {
@@ -30,11 +33,18 @@ data PlayOptions {
   limit: Limit?,  // cut each bag off after N ticks, in place of the sheet's own limit
 }
 
+data SetOptions {
+  trace: Bool,  // print each tick's move, and the answers that land on it, on standard error
+}
+
 Command is cli.Cli
 RunOptions is cli.Cli { mail as "--mail NUMBERS", limit as "--limit N" }
 PlayOptions is cli.Cli { limit as "--limit N" }
+SetOptions is cli.Cli
 
 const trouble = u8(2)
+const closed_pipe = u8(141)
+const trace_buffer_size = 8192
 
 fn read(file: cli.FileOrDash) -> List<u8> { io.reader_or_stdin(file.path()).read_all() }
 
@@ -119,6 +129,27 @@ fn play(sheet_file: cli.FileOrDash, file: cli.FileOrDash, options: PlayOptions) 
   show_report(read(file), plan)
 }
 
+fn set(sheet_file: cli.FileOrDash, file: cli.FileOrDash, options: SetOptions) -> u8 {
+  draft = sheets.parse_draft(read(sheet_file))
+
+  // Standard error has no buffer of its own, and a write for each tick would slow a trace down.
+  var unwritten = List<u8>()
+  (verdict, finished) = session.set(read(file), draft, options.trace, piece => {
+    unwritten.extend(piece)
+    if not options.trace or unwritten.size >= trace_buffer_size { flush_report(edit unwritten) }
+  })
+
+  flush_report(edit unwritten)
+  if finished is some(sheet) { show_sheet(sheet) } else { verdict.exit_code }
+}
+
+type LostReport { reason: system.FsError }
+
+fn flush_report(edit bytes: List<u8>) fails LostReport {
+  if Stderr.write(bytes) is :failed(reason) { fail LostReport { reason } }
+  bytes.clear()
+}
+
 fn main() -> u8 {
   command = cli.read<Command>("post") catch e { return cli.report(e) }
   {
@@ -127,14 +158,17 @@ fn main() -> u8 {
       :desks => show(handbook.desks())
       :assemble(file) => assemble(file)
       :run(challenge, file, options) => run(challenge, file, options)
-      :play(sheet, file, _) if sheet.file() is none and file.file() is none =>
-        cli.report(cli.invalid("post", "only one of SHEET and PROGRAM can be -"))
+      :play(sheet, file, _) | :set(sheet, file, _)
+        if sheet.file() is none and file.file() is none =>
+          cli.report(cli.invalid("post", "only one of SHEET and PROGRAM can be -"))
       :play(sheet, file, options) => play(sheet, file, options)
+      :set(sheet, file, options) => set(sheet, file, options)
       :sheet(challenge) => show_sheet(sheets.of(challenge))
     }
   } catch e {
     match e {
       sheets.Mistake(mistake) => io.report(trouble, "post: {system.unquoted_line("{mistake}")}")
+      LostReport(lost) => if lost.reason is :closed { closed_pipe } else { trouble }
       io.Error(reason) => io.report(trouble, "post: {reason}")
     }
   }

@@ -1,7 +1,8 @@
 // Takes a program through a challenge's bags, and reports on each one and on the whole.
 import ./judge { Bag, Ending, Limit, Run }
-import ./moves { Move }
+import ./moves { Move, Refusal }
 import ./rules
+import ./sheets { Draft, DraftBag, ExpressTime, Sheet }
 import ./tracing
 
 pub table Verdict | word: Str | exit_code: u8 {
@@ -37,7 +38,7 @@ pub fn play<E>(bytes: [u8], plan: Plan, print: fn([u8]) fails E) -> Verdict fail
   }
 
   program = moves.decode(bytes) catch refusal {
-    print("{Verdict.refused.word}: {refusal}\n")
+    print_refusal(refusal, print)
     return :refused
   }
 
@@ -54,10 +55,10 @@ fn judge_bags<E>(program: [Move], plan: Plan, print: fn([u8]) fails E) -> Score 
     invariant delivers_all(program, plan.bags[..index], plan.limit)
     invariant ticks == total_ticks(program, plan.bags[..index], plan.limit)
 
-    run = judge_bag(program, bag, plan, print)
+    run = judge_bag(program, bag, plan.limit, plan.has_trace, print)
     proof judge.only_the_right_letters_are_delivered(run, program, bag, plan.limit)
     ticks += run.ticks
-    print("bag {index + 1}: {run}\n")
+    print_run(index, run, print)
     if failure(run.ending) is some(verdict) { return Score { verdict, ticks } }
   }
 
@@ -65,31 +66,100 @@ fn judge_bags<E>(program: [Move], plan: Plan, print: fn([u8]) fails E) -> Score 
   Score { verdict: rank(ticks, express), ticks }
 }
 
-fn judge_bag<E>(program: [Move], bag: Bag, plan: Plan, print: fn([u8]) fails E) -> Run fails E {
-  claim if succeeds { judge.is_true_report(result, program, bag, plan.limit) }
+fn judge_bag<E>(
+  program: [Move],
+  bag: Bag,
+  limit: Limit,
+  has_trace: Bool,
+  print: fn([u8]) fails E,
+) -> Run fails E {
+  claim if succeeds { judge.is_true_report(result, program, bag, limit) }
 
   // A trace changes nothing.
-  claim if succeeds and judge.run(program, bag, plan.limit) returns untraced {
-    result == untraced
-  } by {
-    judge.only_one_report_is_true(
-      result,
-      judge.run(program, bag, plan.limit),
-      program,
-      bag,
-      plan.limit,
-    )
+  claim if succeeds and judge.run(program, bag, limit) returns untraced { result == untraced } by {
+    judge.only_one_report_is_true(result, judge.run(program, bag, limit), program, bag, limit)
   }
 
-  if not plan.has_trace { return judge.run(program, bag, plan.limit) }
+  if not has_trace { return judge.run(program, bag, limit) }
 
   print(tracing.heading)
   judge.run_watched(
     program,
     bag,
-    plan.limit,
+    limit,
     (tick, sent, clerks) => print(tracing.line(tick, sent, clerks)),
   )
+}
+
+// Reports as `play` does when there's no express time. Returns the finished sheet too, if every bag
+// was delivered.
+pub fn set<E>(
+  bytes: [u8],
+  draft: Draft,
+  has_trace: Bool,
+  print: fn([u8]) fails E,
+) -> (Verdict, Sheet?) fails E uses nothing {
+  program = moves.decode(bytes) catch refusal {
+    print_refusal(refusal, print)
+    return (:refused, none)
+  }
+
+  (score, bags) = set_bags(program, draft, has_trace, print)
+  print_score(score, none, print)
+  if score.verdict != :solved { return (score.verdict, none) }
+  (:solved, Sheet { task: draft.task, limit: draft.limit, express: ExpressTime(score.ticks), bags })
+}
+
+// Returns the bags that were run, each with its answer.
+fn set_bags<E>(
+  program: [Move],
+  draft: Draft,
+  has_trace: Bool,
+  print: fn([u8]) fails E,
+) -> (Score, List<Bag>) fails E {
+  var ticks = 0, bags = List<Bag>()
+  for index, given in draft.bags {
+    (run, bag) = set_bag(program, given, draft.limit, has_trace, print)
+    ticks += run.ticks
+    bags.push(bag)
+    print_run(index, run, print)
+    if failure(run.ending) is some(verdict) { return (Score { verdict, ticks }, bags) }
+  }
+
+  (Score { verdict: :solved, ticks }, bags)
+}
+
+fn set_bag<E>(
+  program: [Move],
+  given: DraftBag,
+  limit: Limit,
+  has_trace: Bool,
+  print: fn([u8]) fails E,
+) -> (Run, Bag) fails E {
+  match given {
+    :answered(bag) => (judge_bag(program, bag, limit, has_trace, print), bag)
+    :open(mail) => {
+      if not has_trace {
+        return judge.run_open(program, mail, limit, (_, _, _) => {})
+      }
+
+      print(tracing.heading)
+      judge.run_open(
+        program,
+        mail,
+        limit,
+        (tick, sent, clerks) => print(tracing.line(tick, sent, clerks)),
+      )
+    }
+  }
+}
+
+fn print_refusal<E>(refusal: Refusal, print: fn([u8]) fails E) fails E {
+  print("{Verdict.refused.word}: {refusal}\n")
+}
+
+fn print_run<E>(index: Size, run: Run, print: fn([u8]) fails E) fails E {
+  print("bag {index + 1}: {run}\n")
 }
 
 fn print_score<E>(score: Score, express: Int?, print: fn([u8]) fails E) fails E {
