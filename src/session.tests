@@ -1,0 +1,60 @@
+import ./listing
+import ./model
+
+// A move of any kind mostly faults at once, so these programs are made of likely ones.
+table Step | text: Str {
+  forward  | "inbox -> outbox"
+  add      | "unread -> add.go"
+  post_sum | "add.out -> outbox"
+  skip     | "inbox -> add.in"
+  repeat   | "unread -> jump.if"
+  wait     | "wait"
+}
+
+fn reported(bytes: [u8], sheet: Sheet, express: Int?) -> (Verdict, List<u8>) {
+  var report = List<u8>()
+  plan = Plan { bags: sheet.bags, express, limit: sheet.limit, has_trace: false }
+  verdict = play(bytes, plan, piece => report.extend(piece))
+  (verdict, report)
+}
+
+fn written(sheet: Sheet) -> List<u8> {
+  var bytes = List<u8>()
+  sheets.write(sheet, piece => bytes.extend(piece))
+  bytes
+}
+
+test "a sheet is set as the model says, earns express from its program, and is set the same again" (
+  steps: List<Step>,
+  first: judge.Mail,
+  others: List<judge.Mail>,
+) {
+  bytes = moves.encode(listing.parse("{steps.map(step => step.text).join("\n")}\n0 -> bell"))
+  (limit, all_mail) = (60, [first] + others)
+  runs = all_mail.map(mail => model.run(bytes, mail, limit))
+  expected = Sheet {
+    task: "t",
+    limit,
+    express: ExpressTime.of(runs.sum(run => run.steps.size)),
+    bags: List.filled_by(runs.size, at => {
+      Bag { mail: all_mail[at], expected: runs[at].posted.map(letter => i32(letter)) }
+    }),
+  }
+
+  var report = List<u8>()
+  draft = Draft { task: "t", limit, express: 1, bags: all_mail.map(mail => DraftBag.open(mail)) }
+  (verdict, finished) = set(bytes, draft, false, piece => report.extend(piece))
+  expect (verdict, report) == reported(bytes, expected, none)
+  expect finished == if runs.all(run => run.stop == :bell) { some(expected) } else { none }
+
+  sheet = finished else return
+  text = written(sheet)
+  (earned, played) = reported(bytes, sheets.parse(text), sheets.parse(text).express)
+  expect earned == :express
+  expect set(bytes, sheets.parse_draft(text), false, _ => {}) == (verdict, finished)
+
+  time = sheet.express else panic("a finished sheet has an express time")
+  expect played.ends_with(
+    "express: {judge.ticks_text(time)} (the express time is {time.with_commas()})\n"
+  )
+}
