@@ -116,8 +116,18 @@ pub inline fn run_open<E>(
   limit: Limit,
   watch: fn(Int, Delivery, Clerks) fails E,
 ) -> (Run, Bag) fails E {
+  claim if succeeds {
+    is_true_open_report(result.0, result.1, program, mail, limit)
+  }
+
   var post_office = Office.new(), bag = Bag { mail, expected: [] }
   for done in 0..limit {
+    invariant post_office.follows_rules()
+    invariant post_office.past == history(program, mail, done)
+    invariant post_office.past.size == done and not has_rung(post_office.past)
+    invariant bag.mail == mail and bag.expected.size <= max_letters
+    invariant rules.posted(post_office.past) == bag.expected
+
     ticks = done + 1
     sent = post_office.tick(program, mail) catch fault {
       return (Run { ticks, ending: :fault(fault) }, bag)
@@ -170,6 +180,25 @@ pub spec fn is_true_report(report: Run, program: [Move], bag: Bag, limit: Int) -
     }
 }
 
+// The run is reported as it would be for the bag that was found, whose answer is all that the
+// program posted, unless that was more than 10,000 letters.
+pub spec fn is_true_open_report(
+  report: Run,
+  found: Bag,
+  program: [Move],
+  mail: [i32],
+  limit: Int,
+) -> Bool {
+  found.mail == mail
+    and is_true_report(report, program, found, limit)
+    and if report.ending is :extra_letter(_) {
+      found.expected.size == 10_000
+    } else {
+      found.expected.size <= 10_000
+        and found.expected == rules.posted(history(program, mail, report.ticks))
+    }
+}
+
 // Left to itself for this long, the program posts exactly the right letters and rings the bell.
 pub spec fn delivers(program: [Move], bag: Bag, limit: Int) -> Bool {
   made = history(program, bag.mail, limit)
@@ -189,6 +218,28 @@ pub proof fn only_the_right_letters_are_delivered(
   claim if report.ending is :delivered { report.ticks == history(program, bag.mail, limit).size }
 
   rules.history_only_grows(program, bag.mail, report.ticks, limit)
+}
+
+// Left to itself for this long, the program rings the bell, having posted no more than a bag can
+// hold.
+pub spec fn fills(program: [Move], mail: [i32], limit: Int) -> Bool {
+  made = history(program, mail, limit)
+  has_rung(made) and rules.posted(made).size <= 10_000
+}
+
+// An open bag takes any answer that fits.
+pub proof fn any_letters_fill_an_open_bag(
+  report: Run,
+  found: Bag,
+  program: [Move],
+  mail: [i32],
+  limit: Int,
+) {
+  require is_true_open_report(report, found, program, mail, limit)
+
+  claim (report.ending is :delivered) == fills(program, mail, limit)
+
+  rules.history_only_grows(program, mail, report.ticks, limit)
 }
 
 // A program that rings the bell or faults within the limit is never cut off. One that's still going

@@ -78,6 +78,7 @@ fn BadMail.message(self, challenge: Challenge) -> LogLine {
 
 fn make_plan(challenge: Challenge, options: RunOptions) -> Plan fails BadMail {
   claim if succeeds { result.limit == (options.limit else challenge.limit) }
+  claim if succeeds { result.has_trace == options.trace }
   claim if options.mail is none {
     succeeds and result.bags == challenge.bags() and result.express == challenge.express
   }
@@ -120,16 +121,58 @@ fn show_report(bytes: [u8], plan: Plan) -> u8 {
 }
 
 fn sheet_plan(take sheet: Sheet, options: PlayOptions) -> Plan {
+  claim result.bags == sheet.bags and result.express == sheet.express
+  claim result.limit == (options.limit else sheet.limit) and result.has_trace == options.trace
+
   limit = options.limit else sheet.limit
   Plan { express: sheet.express, bags: sheet.bags, limit, has_trace: options.trace }
 }
 
+// So `play` on a challenge's sheet judges and reports just as `run` does.
+pub proof fn a_challenge_and_its_sheet_have_one_plan(
+  challenge: Challenge,
+  limit: Limit?,
+  trace: Bool,
+) {
+  claim if make_plan(challenge, RunOptions { mail: none, trace, limit }) returns plan
+      and sheets.of(challenge) returns sheet {
+    sheet_plan(sheet, PlayOptions { trace, limit }) == plan
+  }
+}
+
 fn play(sheet_file: cli.FileOrDash, file: cli.FileOrDash, options: PlayOptions) -> u8 {
+  // What's judged is the player's bytes, on the sheet that was read.
+  claim before session.play(judged, used, _) {
+    last read(file) returned given
+      and judged == given
+      and last sheets.parse(_) returned sheet
+      and used == sheet_plan(sheet, options)
+  }
+
+  claim if succeeds { session.play returned _ }
+  claim if succeeds { (result == 0) == (session.play returned :solved | :express) }
+
   plan = sheet_plan(sheets.parse(read(sheet_file)), options)
   show_report(read(file), plan)
 }
 
 fn set(sheet_file: cli.FileOrDash, file: cli.FileOrDash, options: SetOptions) -> u8 {
+  // What's judged is the setter's bytes, on the draft that was read.
+  claim before session.set(judged, used, _, _) {
+    last read(file) returned given
+      and judged == given
+      and last sheets.parse_draft(_) returned parsed
+      and used == parsed
+  }
+
+  // Standard output gets the finished sheet and nothing else, and only then is the exit code 0.
+  claim never uses Stdout except [show_sheet]
+  claim before show_sheet(shown) {
+    last session.set(_, _, _, _) returned outcome and outcome.1 == shown
+  }
+
+  claim if succeeds { (result == 0) == (show_sheet returned _) }
+
   draft = sheets.parse_draft(read(sheet_file))
 
   // Standard error has no buffer of its own, and a write for each tick would slow a trace down.

@@ -99,6 +99,30 @@ pub fn set<E>(
   has_trace: Bool,
   print: fn([u8]) fails E,
 ) -> (Verdict, Sheet?) fails E uses nothing {
+  // Only bytes that aren't a program are refused, and none of them is run.
+  claim if succeeds { (result.0 == :refused) == (moves.decode(bytes) fails _) }
+  claim before judge.run_watched(program, _, _, _) { program == moves.decode(bytes) }
+  claim before judge.run_open(program, _, _, _) { program == moves.decode(bytes) }
+
+  claim if succeeds {
+    result.0 != :express and (result.1 is not none) == (result.0 == :solved)
+  }
+
+  claim if succeeds and moves.decode(bytes) returns program {
+    (result.0 == :solved) == finishes_all(program, draft.bags, draft.limit)
+  }
+
+  claim if succeeds and result.1 is some(sheet) { is_set_by(sheet, draft, moves.decode(bytes)) }
+
+  // The setter is shown the score of the bags that were run, and its verdict is returned.
+  claim before print_score(score, express, _) {
+    express is none and last set_bags(_, _, _, _) returned found and score == found.0
+  }
+
+  claim if succeeds and result.0 != :refused {
+    last print_score(score, _, _) returned _ and score.verdict == result.0
+  }
+
   program = moves.decode(bytes) catch refusal {
     print_refusal(refusal, print)
     return (:refused, none)
@@ -117,9 +141,24 @@ fn set_bags<E>(
   has_trace: Bool,
   print: fn([u8]) fails E,
 ) -> (Score, List<Bag>) fails E {
+  claim if succeeds {
+    (score, bags) = result
+    is_true_score(score, program, Plan { bags, express: none, limit: draft.limit, has_trace })
+      and bags.size <= draft.bags.size
+      and are_filled_in(bags, draft.bags[..bags.size])
+      and (score.verdict == :solved) == finishes_all(program, draft.bags, draft.limit)
+      and if score.verdict == :solved { bags.size == draft.bags.size and score.ticks >= 1 }
+  }
+
   var ticks = 0, bags = List<Bag>()
   for index, given in draft.bags {
+    invariant are_filled_in(bags, draft.bags[..index])
+    invariant finishes_all(program, draft.bags[..index], draft.limit)
+    invariant delivers_all(program, bags, draft.limit)
+    invariant ticks == total_ticks(program, bags, draft.limit) and ticks >= index
+
     (run, bag) = set_bag(program, given, draft.limit, has_trace, print)
+    proof judge.only_the_right_letters_are_delivered(run, program, bag, draft.limit)
     ticks += run.ticks
     bags.push(bag)
     print_run(index, run, print)
@@ -136,6 +175,23 @@ fn set_bag<E>(
   has_trace: Bool,
   print: fn([u8]) fails E,
 ) -> (Run, Bag) fails E {
+  claim if succeeds {
+    (run, bag) = result
+    match given {
+      :answered(same) => bag == same and judge.is_true_report(run, program, bag, limit)
+      :open(mail) => judge.is_true_open_report(run, bag, program, mail, limit)
+    }
+  }
+
+  claim if succeeds {
+    (result.0.ending is :delivered) == finishes(program, given, limit)
+  } by {
+    match given {
+      :answered(bag) => judge.only_the_right_letters_are_delivered(result.0, program, bag, limit)
+      :open(mail) => judge.any_letters_fill_an_open_bag(result.0, result.1, program, mail, limit)
+    }
+  }
+
   match given {
     :answered(bag) => (judge_bag(program, bag, limit, has_trace, print), bag)
     :open(mail) => {
@@ -196,6 +252,69 @@ spec fn is_true_score(score: Score, program: [Move], plan: Plan) -> Bool {
         else => :wrong
       }
   }
+}
+
+spec fn finishes(program: [Move], given: DraftBag, limit: Int) -> Bool {
+  match given {
+    :answered(bag) => judge.delivers(program, bag, limit)
+    :open(mail) => judge.fills(program, mail, limit)
+  }
+}
+
+spec fn finishes_all(program: [Move], bags: [DraftBag], limit: Int) -> Bool {
+  every given in bags { finishes(program, given, limit) }
+}
+
+// These are the draft's bags, in order, and only the open ones have been given answers.
+spec fn are_filled_in(bags: [Bag], given: [DraftBag]) -> Bool {
+  bags.size == given.size and every at in 0..bags.size {
+    match given[at] {
+      :answered(bag) => bags[at] == bag
+      :open(mail) => bags[at].mail == mail and bags[at].expected.size <= 10_000
+    }
+  }
+}
+
+// The sheet is the draft, with this program's answers and its total as the express time.
+spec fn is_set_by(sheet: Sheet, draft: Draft, program: [Move]) -> Bool {
+  sheet.task == draft.task
+    and sheet.limit == draft.limit
+    and are_filled_in(sheet.bags, draft.bags)
+    and delivers_all(program, sheet.bags, sheet.limit)
+    and sheet.express is some(time)
+    and time == total_ticks(program, sheet.bags, sheet.limit)
+}
+
+// Nobody is handed a sheet whose express time can't be met.
+pub proof fn the_setter_earns_express(
+  sheet: Sheet,
+  draft: Draft,
+  program: [Move],
+  plan: Plan,
+  score: Score,
+) {
+  require is_set_by(sheet, draft, program), is_true_score(score, program, plan)
+  require plan.bags == sheet.bags, plan.express == sheet.express, plan.limit == sheet.limit
+
+  claim score.verdict == :express and sheet.express == score.ticks
+}
+
+// `copied` is the finished sheet as a draft. Its program finishes it, and only to the same sheet.
+pub proof fn setting_again_changes_nothing(
+  sheet: Sheet,
+  draft: Draft,
+  program: [Move],
+  copied: Draft,
+  again: Sheet,
+) {
+  require is_set_by(sheet, draft, program)
+  require copied.task == sheet.task,
+    copied.limit == sheet.limit,
+    copied.bags.size == sheet.bags.size
+  require every at, bag in sheet.bags { copied.bags[at] == :answered(bag) }
+
+  claim finishes_all(program, copied.bags, copied.limit)
+  claim if is_set_by(again, copied, program) { again == sheet }
 }
 
 table failure(ending: Ending) -> Verdict? {
