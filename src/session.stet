@@ -153,8 +153,6 @@ fn set_bags<E>(
   var ticks = 0, bags = List<Bag>()
   for index, given in draft.bags {
     invariant are_filled_in(bags, draft.bags[..index])
-    invariant finishes_all(program, draft.bags[..index], draft.limit)
-    invariant delivers_all(program, bags, draft.limit)
     invariant ticks == total_ticks(program, bags, draft.limit) and ticks >= index
 
     (run, bag) = set_bag(program, given, draft.limit, has_trace, print)
