@@ -45,6 +45,65 @@ solutions/ has an express solution to each challenge, so look only if you want i
     tmp/post assemble solutions/postage-patient.moves | tmp/post run postage -
     tmp/post assemble solutions/postage-overlapped.moves | tmp/post run postage - --trace
 
+## Setting a challenge
+
+Write the task and some bags on a *sheet*, and solve it yourself. A bag with no `=>` is *open*, and
+`set` fills in its answer from your program. Your total becomes the express time:
+
+    cat > tmp/draft <<END
+    task: Post each letter doubled.
+    bag: 1 2 3 => 2 4 6
+    bag: -5
+    END
+    tmp/post assemble - > tmp/double <<END
+            next -> jump.in
+    next:   inbox -> a
+            a -> add.in
+            a -> add.go
+            unread -> jump.if
+            add.out -> outbox
+            wait
+            0 -> bell
+    END
+    tmp/post set tmp/draft tmp/double > tmp/doubles
+
+`set` reports on standard error. If every bag is delivered, it prints the finished sheet:
+
+```
+task: Post each letter doubled.
+limit: 100000
+express: 28
+bag: 1 2 3 => 2 4 6
+bag: -5 => -10
+```
+
+Pass that on, and anyone can play it:
+
+    tmp/post play tmp/doubles tmp/double
+
+```
+bag 1: delivered in 20 ticks
+bag 2: delivered in 8 ticks
+express: 28 ticks (the express time is 28)
+```
+
+Both take `--trace`, and `-` for one of their two files. `play` takes `--limit N` too. To start from a
+built-in challenge, `tmp/post sheet postage` prints it as a sheet.
+
+| Line | How many | Meaning |
+|-|-|-|
+| `task: TEXT` | One | What the program has to do |
+| `limit: N` | At most one | When each bag is cut off, which is 100000 if it's left out |
+| `express: N` | At most one | The time to match. Without it, the best verdict is `solved` |
+| `bag: MAIL => LETTERS` | One or more | Up to 10,000 numbers on each side, with spaces between them |
+
+A sheet is UTF-8, and its lines come in any order. Blank lines, and those that begin with `#`, are
+ignored. Anything else is a mistake, and so is an open bag in `play`. The first bad line is named, and
+the exit code is 2.
+
+That an express time can be met is promised for the five challenges, and for sheets as `set` prints
+them. `play` takes a time or an answer that was written by hand on trust.
+
 ## The office
 
 | Clerk | Trigger | Answer | Delay |
@@ -74,16 +133,16 @@ solutions/ has an express solution to each challenge, so look only if you want i
 | `cut off` | The bell hadn't rung by the limit | 1 |
 | `refused` | The bytes name a desk that doesn't exist, or aren't whole, valid moves | 3 |
 
-`assemble` exits with 3 for a mistake in a listing. A bad command line, a file that can't be read or
-output that can't be written exits with 2. The exceptions are a closed pipe, as after `| head`, which
-is 141, and `--help` that can't be written, which is 101.
+`assemble` exits with 3 for a mistake in a listing. A bad command line, a mistake on a sheet, a file
+that can't be read or output that can't be written exits with 2. The exceptions are a closed pipe, as
+after `| head`, which is 141, and `--help` that can't be written, which is 101.
 
 ## What's proved, and what's tested
 
 src/rules.stet states the office's rules a second time, with no state: it works out each tick from
 the list of the deliveries before it. The proofs hold the code to that, so it's the file to read first.
 
-Proved, for every program and all mail, with or without a trace:
+Proved, for every program and all mail, in `run`, `play` and `set`, with or without a trace:
 - **Timing.** Every answer is right, lands exactly its clerk's delay after its trigger, and stays in
   the out-tray until the next one lands. The move on that tick sees it. Moves are made in order,
   except on the tick that a jump lands.
@@ -97,27 +156,38 @@ Proved, for every program and all mail, with or without a trace:
   the bell within the limit. Its tick count is the tick on which the run ended.
 - **The limit.** A run is cut off exactly when it reaches the limit with no bell, fault or wrong
   letter. No run takes more ticks than its limit.
-- **A challenge** is solved exactly when every one of its bags is delivered, and is express exactly
+- **A challenge or a sheet** is solved exactly when every one of its bags is delivered, and is express exactly
   when their ticks add up to no more than the express time. The total is the sum for the bags that
   were run, and a judged program exits with 0 for just those two verdicts.
-- **The right letters** for a bag are those that its challenge's task describes, and mail makes a bag
+- **The right letters** for a built-in bag are those that its challenge's task describes, and mail makes a bag
   exactly when it follows the challenge's rule.
-- **A trace changes nothing:** each bag ends on the same tick, in the same way.
+- **A trace changes nothing:** each bag that has an answer ends on the same tick, in the same way. An
+  open bag is held to the same rules with a trace as without.
+- **An open bag** is delivered exactly when the program rings the bell within the limit, having posted
+  at most 10,000 letters. Those letters become its answer.
+- **`set`** prints a sheet, and exits with 0, exactly when every bag is delivered. The sheet keeps its
+  task, limit, mail and given answers. The program earns `express` on it in exactly the express time,
+  and setting it again with that program gives the same sheet.
+- **A built-in challenge's sheet** is played with the bags, limit and express time that `run` uses.
 
-Without a trace, a bag's run is also proved to end, never to crash, and to allocate no memory. With
-one, the proofs cover the runs whose output could be written. The compiler checks that the judging
-uses no clock, file or source of chance, so the same program and mail give the same run.
+Without a trace, the run of a bag that has an answer is also proved to end, never to crash, and to
+allocate no memory. Otherwise the proofs cover the runs that end and whose output could be written.
+The compiler checks that the judging uses no clock, file or source of chance, so the same program and
+mail give the same run.
 
-The proofs start from the parsed command line and the program's bytes, and stop at the values that
-are to be printed. These are only tested:
+The proofs start from the parsed command line, the parsed sheet and the program's bytes, and stop at
+the values that are to be printed. These are only tested:
+- Reading a sheet and naming its mistakes, and that a printed sheet reads back the same. What's proved
+  of playing a printed sheet, or setting it again, relies on that.
 - The words and numbers as they're printed, and the lines of a trace. For random programs, every
   line of the trace and the exact fault are compared with a plain model's.
 - That the bags and the limits stay as they are, and that the bags are hard to pass by luck: the long
   ones are varied, the short ones include the smallest jobs, and a range of likely slips is caught.
   That isn't every mistake, and a program that memorizes the answers passes.
-- That each express time can be met.
-- That a traced run's memory stays flat. test/memory.sh compares the built program's peak at 10,000
-  ticks and at 5 million, or 100 million without a trace. It's skipped without GNU time.
+- That the five challenges' express times can be met.
+- That memory stays flat with a trace, or in an open bag, which keeps only its answer. For each of the
+  three commands, test/memory.sh compares the built program's peak at 10,000 ticks and at 5 million,
+  or 100 million without a trace. It's skipped without GNU time.
 - That each desk's name and byte are the right ones.
 - The assembler, the handbook, reading the command line and `--mail`, and which of 1, 2 and 3 a
   failure exits with.
@@ -126,4 +196,5 @@ Checked at run time: that a challenge's own mail follows its rule, and that a ba
 letters.
 
 Measured by hand: about 200 million ticks a second, or 3 million with a trace. Memory stayed under
-1 MB for 15 billion ticks, and for 35 million with a trace.
+1 MB for 15 billion ticks, and for 35 million with a trace. A sheet is held in memory whole: one with
+a million short bags took about a second to set or play, and up to 160 MB.
