@@ -172,6 +172,9 @@ fn set(sheet_file: cli.FileOrDash, file: cli.FileOrDash, options: SetOptions) ->
   }
 
   claim if succeeds { (result == 0) == (show_sheet returned _) }
+  claim if succeeds {
+    last session.set(_, _, _, _) returned outcome and (result == 0) == (outcome.0 == :solved)
+  }
 
   draft = sheets.parse_draft(read(sheet_file))
 
