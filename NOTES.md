@@ -17,8 +17,11 @@ None.
 8. The program that a sheet was set with earns `express` on it, in exactly the express time. Setting
    it again with that program changes nothing.
 9. Playing a built-in challenge's sheet gives exactly what `run` gives.
+10. The lines that `--last` shows for a bag are exactly the end of its full trace.
+11. `--last` never changes a verdict, a tick count, an exit code or a finished sheet.
 
-Rules 1 to 6 hold for `run`, `play` and `set` alike.
+Rules 1 to 6, 10 and 11 hold for `run`, `play` and `set` alike. Rule 6 holds with `--last N` too,
+however large N is.
 
 ## Other rules
 - A challenge's bags and limit are the same in every run, and for every program, so that times can be
