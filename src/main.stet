@@ -10,6 +10,7 @@ import ./listing
 import ./moves
 import ./session { Plan, Verdict }
 import ./sheets { Sheet }
+import ./tracing { LineCount, Trace }
 
 // The Pneumatic Post Office, a puzzle whose programs only send capsules between desks.
 type Command =
@@ -23,24 +24,31 @@ type Command =
   | sheet(challenge: Challenge)  // print a challenge as a sheet
 
 data RunOptions {
-  mail: Text?,    // use one bag of these numbers, in place of the challenge's bags
-  trace: Bool,    // print each tick's move, and the answers that land on it
-  limit: Limit?,  // cut each bag off after N ticks, in place of the challenge's own limit
+  mail: Text?,       // use one bag of these numbers, in place of the challenge's bags
+  trace: Bool,       // print each tick's move, and the answers that land on it
+  last: LineCount?,  // print just the last N lines of each bag's trace
+  limit: Limit?,     // cut each bag off after N ticks, in place of the challenge's own limit
 }
 
 data PlayOptions {
-  trace: Bool,    // print each tick's move, and the answers that land on it
-  limit: Limit?,  // cut each bag off after N ticks, in place of the sheet's own limit
+  trace: Bool,       // print each tick's move, and the answers that land on it
+  last: LineCount?,  // print just the last N lines of each bag's trace
+  limit: Limit?,     // cut each bag off after N ticks, in place of the sheet's own limit
 }
 
 data SetOptions {
-  trace: Bool,  // print each tick's move, and the answers that land on it, on standard error
+  trace: Bool,       // print each tick's move, and the answers that land on it, on standard error
+  last: LineCount?,  // print just the last N lines of each bag's trace, on standard error
 }
 
 Command is cli.Cli
-RunOptions is cli.Cli { mail as "--mail NUMBERS", limit as "--limit N" }
-PlayOptions is cli.Cli { limit as "--limit N" }
-SetOptions is cli.Cli
+
+RunOptions is cli.Cli {
+  mail as "--mail NUMBERS", last as "--last N", limit as "--limit N"
+}
+
+PlayOptions is cli.Cli { last as "--last N", limit as "--limit N" }
+SetOptions is cli.Cli { last as "--last N" }
 
 const trouble = u8(2)
 const closed_pipe = u8(141)
@@ -66,6 +74,12 @@ fn assemble(file: cli.FileOrDash) -> u8 {
   show(moves.encode(program))
 }
 
+table choose_trace(has_trace: Bool, last: LineCount?) -> Trace {
+  _     | some(count) => :tail(count)
+  true  | none        => :full
+  false | none        => :off
+}
+
 type BadMail = not_numbers | breaks_rule
 
 fn BadMail.message(self, challenge: Challenge) -> LogLine {
@@ -78,7 +92,7 @@ fn BadMail.message(self, challenge: Challenge) -> LogLine {
 
 fn make_plan(challenge: Challenge, options: RunOptions) -> Plan fails BadMail {
   claim if succeeds { result.limit == (options.limit else challenge.limit) }
-  claim if succeeds { result.has_trace == options.trace }
+  claim if succeeds { result.trace == choose_trace(options.trace, options.last) }
   claim if options.mail is none {
     succeeds and result.bags == challenge.bags() and result.express == challenge.express
   }
@@ -87,15 +101,16 @@ fn make_plan(challenge: Challenge, options: RunOptions) -> Plan fails BadMail {
     result.express is none and result.bags is [bag] and challenge.bag(bag.mail) == bag
   }
 
-  (limit, has_trace) = (options.limit else challenge.limit, options.trace)
+  limit = options.limit else challenge.limit
+  trace = choose_trace(options.trace, options.last)
   text = options.mail
-    else return Plan { bags: challenge.bags(), express: challenge.express, limit, has_trace }
+    else return Plan { bags: challenge.bags(), express: challenge.express, limit, trace }
 
   var mail: Mail = []
   for word in text.words() { mail.push(judge.parse_letter(word) else fail :not_numbers) }
 
   bag = challenge.bag(mail) else fail :breaks_rule
-  Plan { bags: [bag], express: none, limit, has_trace }
+  Plan { bags: [bag], express: none, limit, trace }
 }
 
 fn run(challenge: Challenge, file: cli.FileOrDash, options: RunOptions) -> u8 {
@@ -122,10 +137,12 @@ fn show_report(bytes: [u8], plan: Plan) -> u8 {
 
 fn sheet_plan(take sheet: Sheet, options: PlayOptions) -> Plan {
   claim result.bags == sheet.bags and result.express == sheet.express
-  claim result.limit == (options.limit else sheet.limit) and result.has_trace == options.trace
+  claim result.limit == (options.limit else sheet.limit)
+  claim result.trace == choose_trace(options.trace, options.last)
 
   limit = options.limit else sheet.limit
-  Plan { express: sheet.express, bags: sheet.bags, limit, has_trace: options.trace }
+  trace = choose_trace(options.trace, options.last)
+  Plan { express: sheet.express, bags: sheet.bags, limit, trace }
 }
 
 // So `play` on a challenge's sheet judges and reports just as `run` does.
@@ -133,10 +150,11 @@ pub proof fn a_challenge_and_its_sheet_have_one_plan(
   challenge: Challenge,
   limit: Limit?,
   trace: Bool,
+  last: LineCount?,
 ) {
-  claim if make_plan(challenge, RunOptions { mail: none, trace, limit }) returns plan
+  claim if make_plan(challenge, RunOptions { mail: none, trace, last, limit }) returns plan
       and sheets.of(challenge) returns sheet {
-    sheet_plan(sheet, PlayOptions { trace, limit }) == plan
+    sheet_plan(sheet, PlayOptions { trace, last, limit }) == plan
   }
 }
 
@@ -177,12 +195,13 @@ fn set(sheet_file: cli.FileOrDash, file: cli.FileOrDash, options: SetOptions) ->
   }
 
   draft = sheets.parse_draft(read(sheet_file))
+  trace = choose_trace(options.trace, options.last)
 
   // Standard error has no buffer of its own, and a write for each tick would slow a trace down.
   var unwritten = List<u8>()
-  (verdict, finished) = session.set(read(file), draft, options.trace, piece => {
+  (verdict, finished) = session.set(read(file), draft, trace, piece => {
     unwritten.extend(piece)
-    if not options.trace or unwritten.size >= trace_buffer_size { flush_report(edit unwritten) }
+    if trace is :off or unwritten.size >= trace_buffer_size { flush_report(edit unwritten) }
   })
 
   flush_report(edit unwritten)

@@ -3,7 +3,7 @@ import ./judge { Bag, Ending, Limit, Run }
 import ./moves { Move, Refusal }
 import ./rules
 import ./sheets { Draft, DraftBag, ExpressTime, Sheet }
-import ./tracing
+import ./tracing { Trace }
 
 pub table Verdict | word: Str | exit_code: u8 {
   express         | "express" | 0
@@ -15,7 +15,7 @@ pub table Verdict | word: Str | exit_code: u8 {
 }
 
 // There's no express time for a player's own mail, and a sheet needn't have one.
-pub data Plan { bags: List<Bag>, express: Int?, limit: Limit, has_trace: Bool }
+pub data Plan { bags: List<Bag>, express: Int?, limit: Limit, trace: Trace }
 
 // The last line of a report. `ticks` is the total for the bags that were run.
 data Score { verdict: Verdict, ticks: Int }
@@ -55,7 +55,7 @@ fn judge_bags<E>(program: [Move], plan: Plan, print: fn([u8]) fails E) -> Score 
     invariant delivers_all(program, plan.bags[..index], plan.limit)
     invariant ticks == total_ticks(program, plan.bags[..index], plan.limit)
 
-    run = judge_bag(program, bag, plan.limit, plan.has_trace, print)
+    run = judge_bag(program, bag, plan.limit, plan.trace, print)
     proof judge.only_the_right_letters_are_delivered(run, program, bag, plan.limit)
     ticks += run.ticks
     print_run(index, run, print)
@@ -70,7 +70,7 @@ fn judge_bag<E>(
   program: [Move],
   bag: Bag,
   limit: Limit,
-  has_trace: Bool,
+  trace: Trace,
   print: fn([u8]) fails E,
 ) -> Run fails E {
   claim if succeeds { judge.is_true_report(result, program, bag, limit) }
@@ -80,25 +80,24 @@ fn judge_bag<E>(
     judge.only_one_report_is_true(result, judge.run(program, bag, limit), program, bag, limit)
   }
 
-  if not has_trace { return judge.run(program, bag, limit) }
+  // For a tail, the bag is run once unseen, to find where it ends. Keeping the latest lines instead
+  // would take memory that grows with the run, up to a count that has no limit.
+  hidden = match trace {
+    :off => return judge.run(program, bag, limit)
+    :full => 0
+    :tail(count) => tracing.lines_before_tail(judge.run(program, bag, limit), count)
+  }
 
   print(tracing.heading)
-  judge.run_watched(
-    program,
-    bag,
-    limit,
-    (tick, sent, clerks) => print(tracing.line(tick, sent, clerks)),
-  )
+  judge.run_watched(program, bag, limit, (tick, sent, clerks) => if tick > hidden {
+    print(tracing.line(tick, sent, clerks))
+  })
 }
 
 // Reports as `play` does when there's no express time. Returns the finished sheet too, if every bag
 // was delivered.
-pub fn set<E>(
-  bytes: [u8],
-  draft: Draft,
-  has_trace: Bool,
-  print: fn([u8]) fails E,
-) -> (Verdict, Sheet?) fails E uses nothing {
+pub fn set<E>(bytes: [u8], draft: Draft, trace: Trace, print: fn([u8]) fails E) -> (Verdict, Sheet?)
+    fails E uses nothing {
   // Only bytes that aren't a program are refused, and none of them is run.
   claim if succeeds { (result.0 == :refused) == (moves.decode(bytes) fails _) }
   claim before judge.run_watched(program, _, _, _) { program == moves.decode(bytes) }
@@ -128,7 +127,7 @@ pub fn set<E>(
     return (:refused, none)
   }
 
-  (score, bags) = set_bags(program, draft, has_trace, print)
+  (score, bags) = set_bags(program, draft, trace, print)
   print_score(score, none, print)
   if score.verdict != :solved { return (score.verdict, none) }
   (:solved, Sheet { task: draft.task, limit: draft.limit, express: ExpressTime(score.ticks), bags })
@@ -138,12 +137,12 @@ pub fn set<E>(
 fn set_bags<E>(
   program: [Move],
   draft: Draft,
-  has_trace: Bool,
+  trace: Trace,
   print: fn([u8]) fails E,
 ) -> (Score, List<Bag>) fails E {
   claim if succeeds {
     (score, bags) = result
-    is_true_score(score, program, Plan { bags, express: none, limit: draft.limit, has_trace })
+    is_true_score(score, program, Plan { bags, express: none, limit: draft.limit, trace })
       and bags.size <= draft.bags.size
       and are_filled_in(bags, draft.bags[..bags.size])
       and (score.verdict == :solved) == finishes_all(program, draft.bags, draft.limit)
@@ -155,7 +154,7 @@ fn set_bags<E>(
     invariant are_filled_in(bags, draft.bags[..index])
     invariant ticks == total_ticks(program, bags, draft.limit) and ticks >= index
 
-    (run, bag) = set_bag(program, given, draft.limit, has_trace, print)
+    (run, bag) = set_bag(program, given, draft.limit, trace, print)
     proof judge.only_the_right_letters_are_delivered(run, program, bag, draft.limit)
     ticks += run.ticks
     bags.push(bag)
@@ -170,7 +169,7 @@ fn set_bag<E>(
   program: [Move],
   given: DraftBag,
   limit: Limit,
-  has_trace: Bool,
+  trace: Trace,
   print: fn([u8]) fails E,
 ) -> (Run, Bag) fails E {
   claim if succeeds {
@@ -191,19 +190,21 @@ fn set_bag<E>(
   }
 
   match given {
-    :answered(bag) => (judge_bag(program, bag, limit, has_trace, print), bag)
+    :answered(bag) => (judge_bag(program, bag, limit, trace, print), bag)
     :open(mail) => {
-      if not has_trace {
-        return judge.run_open(program, mail, limit, (_, _, _) => {})
+      hidden = match trace {
+        :off => return judge.run_open(program, mail, limit, (_, _, _) => {})
+        :full => 0
+        :tail(count) => {
+          (unseen, _) = judge.run_open(program, mail, limit, (_, _, _) => {})
+          tracing.lines_before_tail(unseen, count)
+        }
       }
 
       print(tracing.heading)
-      judge.run_open(
-        program,
-        mail,
-        limit,
-        (tick, sent, clerks) => print(tracing.line(tick, sent, clerks)),
-      )
+      judge.run_open(program, mail, limit, (tick, sent, clerks) => if tick > hidden {
+        print(tracing.line(tick, sent, clerks))
+      })
     }
   }
 }

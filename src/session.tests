@@ -13,7 +13,7 @@ table Step | text: Str {
 
 fn reported(bytes: [u8], sheet: Sheet, express: Int?) -> (Verdict, List<u8>) {
   var report = List<u8>()
-  plan = Plan { bags: sheet.bags, express, limit: sheet.limit, has_trace: false }
+  plan = Plan { bags: sheet.bags, express, limit: sheet.limit, trace: :off }
   verdict = play(bytes, plan, piece => report.extend(piece))
   (verdict, report)
 }
@@ -43,7 +43,7 @@ test "a sheet is set as the model says, earns express from its program, and is s
 
   var report = List<u8>()
   draft = Draft { task: "t", limit, express: 1, bags: all_mail.map(mail => DraftBag.open(mail)) }
-  (verdict, finished) = set(bytes, draft, false, piece => report.extend(piece))
+  (verdict, finished) = set(bytes, draft, :off, piece => report.extend(piece))
   expect (verdict, report) == reported(bytes, expected, none)
   expect finished == if runs.all(run => run.stop == :bell) { some(expected) } else { none }
 
@@ -51,7 +51,7 @@ test "a sheet is set as the model says, earns express from its program, and is s
   text = written(sheet)
   (earned, played) = reported(bytes, sheets.parse(text), sheets.parse(text).express)
   expect earned == :express
-  expect set(bytes, sheets.parse_draft(text), false, _ => {}) == (verdict, finished)
+  expect set(bytes, sheets.parse_draft(text), :off, _ => {}) == (verdict, finished)
 
   time = sheet.express else panic("a finished sheet has an express time")
   expect played.ends_with(

@@ -1,8 +1,21 @@
 // A run's trace, which has a line for each tick.
 import ./clerks { Clerk, Clerks }
+import ./judge { Run }
 import ./office { Delivery }
 
+pub type LineCount = Int where it >= 1
+
+// How much of each bag's trace is shown.
+pub type Trace = off | full | tail(LineCount)
+
 pub const heading = " tick  move  tube                        capsule  just landed\n"
+
+// How many lines of this run's trace come before its last `count`.
+pub fn lines_before_tail(run: Run, count: LineCount) -> Int {
+  // A tick that faults has no line.
+  lines = if run.ending is :fault(_) { run.ticks - 1 } else { run.ticks }
+  max(lines - count, 0)
+}
 
 // The answers at the end of the line landed in time for the move on it.
 pub fn line(tick: Int, sent: Delivery, clerks: Clerks) -> Text {
