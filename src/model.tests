@@ -90,3 +90,18 @@ fn signed(number: Int, bits: Int) -> Int {
   half = 1 << (bits - 1)
   (number + half).floor_mod(2 * half) - half
 }
+
+// What `--last` leaves of a report that has full traces.
+pub fn keep_last(report: Str, count: Int) -> Text {
+  var kept = "", tick_lines = List<Text>()
+  for line in report.lines() {
+    if line.trim_start()[0].is_digit() {
+      tick_lines.push("{line}\n")
+    } else {
+      kept.add("{tick_lines.last_items(count).join("")}{line}\n")
+      tick_lines.clear()
+    }
+  }
+
+  kept
+}

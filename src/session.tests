@@ -11,6 +11,10 @@ table Step | text: Str {
   wait     | "wait"
 }
 
+fn assembled(steps: [Step]) -> List<u8> {
+  moves.encode(listing.parse("{steps.map(step => step.text).join("\n")}\n0 -> bell"))
+}
+
 fn reported(bytes: [u8], sheet: Sheet, express: Int?) -> (Verdict, List<u8>) {
   var report = List<u8>()
   plan = Plan { bags: sheet.bags, express, limit: sheet.limit, trace: :off }
@@ -29,7 +33,7 @@ test "a sheet is set as the model says, earns express from its program, and is s
   first: judge.Mail,
   others: List<judge.Mail>,
 ) {
-  bytes = moves.encode(listing.parse("{steps.map(step => step.text).join("\n")}\n0 -> bell"))
+  bytes = assembled(steps)
   (limit, all_mail) = (60, [first] + others)
   runs = all_mail.map(mail => model.run(bytes, mail, limit))
   expected = Sheet {
@@ -57,4 +61,49 @@ test "a sheet is set as the model says, earns express from its program, and is s
   expect played.ends_with(
     "express: {judge.ticks_text(time)} (the express time is {time.with_commas()})\n"
   )
+}
+
+// Sets the bags with their answers and without, and plays them.
+fn compare_tail_with_full(bytes: [u8], bags: [Bag], limit: Limit, count: tracing.LineCount) {
+  var full = "", tail = ""
+  for given in [bags.map(bag => DraftBag.answered(bag)), bags.map(bag => DraftBag.open(bag.mail))] {
+    draft = Draft { task: "t", limit, express: none, bags: given }
+    untraced = set(bytes, draft, :off, _ => {})
+    expect set(bytes, draft, :full, piece => full.add(piece.utf8_lossy())) == untraced
+    expect set(bytes, draft, :tail(count), piece => tail.add(piece.utf8_lossy())) == untraced
+  }
+
+  plan = Plan { bags, express: 10, limit, trace: :full }
+  expect play(bytes, plan, piece => full.add(piece.utf8_lossy()))
+    == play(bytes, Plan { ..plan, trace: :tail(count) }, piece => tail.add(piece.utf8_lossy()))
+  expect tail == model.keep_last(full, count)
+}
+
+test "a tail is the end of the full trace, and changes nothing else" (
+  steps: List<Step>,
+  first: Bag,
+  others: List<Bag>,
+  count: tracing.LineCount,
+) {
+  compare_tail_with_full(assembled(steps), [first] + others, 60, count)
+}
+
+test "a tail of any length is right for each way that a bag can end" {
+  (ending, report) = each(
+    ("add.out -> outbox\n0 -> bell", "delivered"),
+    ("8 -> outbox", "should be 7"),
+    ("7 -> outbox\n7 -> outbox", "too many"),
+    ("0 -> bell", "the bell rang"),
+    ("wait", "no move"),
+    ("inbox -> bin", "empty inbox"),
+    ("256 -> fetch.go", "pigeonhole 256"),
+    ("2 -> jump.go\nwait\nwait", "still running"),
+  )
+
+  program = listing.parse("inbox -> add.go\nwait\n{ending}")
+  (bag, limit) = (Bag { mail: [7], expected: [7] }, 10)
+  expect "{judge.run(program, bag, limit)}".contains(report)
+  for count in 1..=limit + 1 {
+    compare_tail_with_full(moves.encode(program), [bag, bag], limit, count)
+  }
 }

@@ -24,6 +24,15 @@ expect_run 1 'cut off: 200,000,000 ticks' ledger forever.bin
 expect_run 1 'cut off: 1,000,000 ticks' ledger forever.bin --trace --limit 1000000
 [ "$(wc -l < out)" -eq 1000003 ]
 
+# --last keeps the heading and the end of that.
+{ head -n 1 out; tail -n 300002 out; } > end
+expect_run 1 'cut off: 1,000,000 ticks' ledger forever.bin --last 300000 --limit 1000000
+cmp end out
+
+# Of 35 million lines, each of the four bags keeps three.
+expect_run 0 'express: 35,000,062 ticks (the express time is 35,000,062)' ledger ledger.bin --last 3
+[ "$(wc -l < out)" -eq 21 ]
+
 # A million moves, with no jump among them.
 { yes wait | head -n 999998; printf 'inbox -> outbox\n0 -> bell\n'; } | "$PROGRAM" assemble - > long.bin
 expect_run 0 'solved: 1,000,000 ticks' forward long.bin --mail 5 --limit 1000000

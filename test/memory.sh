@@ -47,4 +47,5 @@ expect_flat() {
 for command in run play set; do
   expect_flat 100000000 "$command"
   expect_flat 5000000 "$command" --trace
+  expect_flat 5000000 "$command" --last 1000000
 done
