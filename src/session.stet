@@ -1,6 +1,8 @@
 // Takes a program through a challenge's bags, and reports on each one and on the whole.
+import ./clerks { Clerks }
 import ./judge { Bag, Ending, Limit, Run }
 import ./moves { Move, Refusal }
+import ./office { Delivery }
 import ./rules
 import ./sheets { Draft, DraftBag, ExpressTime, Sheet }
 import ./tracing { Trace }
@@ -80,6 +82,15 @@ fn judge_bag<E>(
     judge.only_one_report_is_true(result, judge.run(program, bag, limit), program, bag, limit)
   }
 
+  // A proof would need an invariant in the closure below, and one there can't count calls.
+  tested claim if succeeds {
+    has_shown(trace, rules.history(program, bag.mail, result.ticks).size)
+  }
+
+  claim before tracing.line(tick, sent, clerks) {
+    is_true_line(tick, sent, clerks, program, bag.mail)
+  }
+
   // For a tail, the bag is run once unseen, to find where it ends. Keeping the latest lines instead
   // would take memory that grows with the run, up to a count that has no limit.
   hidden = match trace {
@@ -89,8 +100,8 @@ fn judge_bag<E>(
   }
 
   print(tracing.heading)
-  judge.run_watched(program, bag, limit, (tick, sent, clerks) => if tick > hidden {
-    print(tracing.line(tick, sent, clerks))
+  judge.run_watched(program, bag, limit, (tick, sent, clerks) => {
+    if tick > hidden { print(tracing.line(tick, sent, clerks)) }
   })
 }
 
@@ -189,6 +200,19 @@ fn set_bag<E>(
     }
   }
 
+  spec letters = match given {
+    :answered(bag) => bag.mail
+    :open(mail) => mail
+  }
+
+  tested claim if succeeds {
+    has_shown(trace, rules.history(program, letters, result.0.ticks).size)
+  }
+
+  claim before tracing.line(tick, sent, clerks) {
+    is_true_line(tick, sent, clerks, program, letters)
+  }
+
   match given {
     :answered(bag) => (judge_bag(program, bag, limit, trace, print), bag)
     :open(mail) => {
@@ -202,8 +226,8 @@ fn set_bag<E>(
       }
 
       print(tracing.heading)
-      judge.run_open(program, mail, limit, (tick, sent, clerks) => if tick > hidden {
-        print(tracing.line(tick, sent, clerks))
+      judge.run_open(program, mail, limit, (tick, sent, clerks) => {
+        if tick > hidden { print(tracing.line(tick, sent, clerks)) }
       })
     }
   }
@@ -251,6 +275,33 @@ spec fn is_true_score(score: Score, program: [Move], plan: Plan) -> Bool {
         else => :wrong
       }
   }
+}
+
+// Of a full trace with this many lines, just the part that was asked for has been made.
+spec fn has_shown(trace: Trace, lines: Int) -> Bool {
+  shown = match trace {
+    :off => 0
+    :full => lines
+    :tail(count) => min(count, lines)
+  }
+
+  tracing.line.calls.size == shown
+    and every tracing.line(tick, _, _) returned _ { lines - shown < tick <= lines }
+}
+
+// A line is made from its own tick's move and answers, and follows only those of earlier ticks.
+spec fn is_true_line(
+  tick: Int,
+  sent: Delivery,
+  clerks: Clerks,
+  program: [Move],
+  mail: [i32],
+) -> Bool {
+  made = rules.history(program, mail, tick)
+  made.size == tick
+    and made.last() == sent
+    and office.clerks_follow(clerks, made)
+    and every tracing.line(earlier, _, _) returned _ { earlier < tick }
 }
 
 spec fn finishes(program: [Move], given: DraftBag, limit: Int) -> Bool {

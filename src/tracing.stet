@@ -1,7 +1,9 @@
 // A run's trace, which has a line for each tick.
 import ./clerks { Clerk, Clerks }
-import ./judge { Run }
+import ./judge { Bag, Run }
+import ./moves { Move }
 import ./office { Delivery }
+import ./rules
 
 pub type LineCount = Int where it >= 1
 
@@ -15,6 +17,20 @@ pub fn lines_before_tail(run: Run, count: LineCount) -> Int {
   // A tick that faults has no line.
   lines = if run.ending is :fault(_) { run.ticks - 1 } else { run.ticks }
   max(lines - count, 0)
+}
+
+// However a run ends, what's left is `count` of the moves that it made, or else all of them.
+pub proof fn a_tail_is_as_long_as_asked(
+  run: Run,
+  count: LineCount,
+  program: [Move],
+  bag: Bag,
+  limit: Int,
+) {
+  require judge.is_true_report(run, program, bag, limit)
+
+  spec made = rules.history(program, bag.mail, run.ticks)
+  claim made.size - lines_before_tail(run, count) == min(count, made.size)
 }
 
 // The answers at the end of the line landed in time for the move on it.
