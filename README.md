@@ -39,6 +39,22 @@ solved: 432 ticks (the express time is 338)
 `run` takes `--trace` to print every tick, `--mail "3 4 5"` to try one bag of your own, and
 `--limit N` to change when a bag is cut off.
 
+To see just the ticks that led up to each bag's end, use `--last N`. It prints the last N lines of each
+bag's trace, and needs no `--trace`:
+
+    tmp/post run forward tmp/mine --mail "3 4 5" --last 5
+
+```
+ tick  move  tube                        capsule  just landed
+   10     1  inbox -> outbox                   5  jump=1
+   11     2  unread -> jump.if                 0
+   12     3  0 -> bin                          0
+   13     4  0 -> bin                          0
+   14     5  0 -> bell                         0
+bag 1: delivered in 14 ticks
+solved: 14 ticks
+```
+
 solutions/ has an express solution to each challenge, so look only if you want it spoiled. For
 `postage` there are two. The patient one takes 12 ticks a parcel, and the overlapped one takes 5:
 
@@ -87,8 +103,8 @@ bag 2: delivered in 8 ticks
 express: 28 ticks (the express time is 28)
 ```
 
-Both take `--trace`, and `-` for one of their two files. `play` takes `--limit N` too. To start from a
-built-in challenge, `tmp/post sheet postage` prints it as a sheet.
+Both take `--trace` and `--last N`, and `-` for one of their two files. `play` takes `--limit N` too.
+To start from a built-in challenge, `tmp/post sheet postage` prints it as a sheet.
 
 | Line | How many | Meaning |
 |-|-|-|
@@ -161,8 +177,10 @@ Proved, for every program and all mail, in `run`, `play` and `set`, with or with
   were run, and a judged program exits with 0 for just those two verdicts.
 - **The right letters** for a built-in bag are those that its challenge's task describes, and mail makes a bag
   exactly when it follows the challenge's rule.
-- **A trace changes nothing:** each bag that has an answer ends on the same tick, in the same way. An
-  open bag is held to the same rules with a trace as without.
+- **A trace changes nothing,** whether it's full or from `--last`: each bag that has an answer ends on
+  the same tick, in the same way. An open bag is held to the same rules with a trace as without.
+- **A trace's lines** are made in order, and none twice. Each is made from its own tick's number, move
+  and answers, even if `--last` leaves out the tick on which the work began.
 - **An open bag** is delivered exactly when the program rings the bell within the limit, having posted
   at most 10,000 letters. Those letters become its answer.
 - **`set`** prints a sheet, and exits with 0, exactly when every bag is delivered. The sheet keeps its
@@ -181,13 +199,16 @@ the values that are to be printed. These are only tested:
   of playing a printed sheet, or setting it again, relies on that.
 - The words and numbers as they're printed, and the lines of a trace. For random programs, every
   line of the trace and the exact fault are compared with a plain model's.
+- That `--last N` shows all of the last N lines, and no others. Working out where they begin is proved.
+  What's printed is compared with the end of the full trace, for random programs and for each way that
+  a bag can end.
 - That the bags and the limits stay as they are, and that the bags are hard to pass by luck: the long
   ones are varied, the short ones include the smallest jobs, and a range of likely slips is caught.
   That isn't every mistake, and a program that memorizes the answers passes.
 - That the five challenges' express times can be met.
-- That memory stays flat with a trace, or in an open bag, which keeps only its answer. For each of the
-  three commands, test/memory.sh compares the built program's peak at 10,000 ticks and at 5 million,
-  or 100 million without a trace. It's skipped without GNU time.
+- That memory stays flat with a trace or `--last`, or in an open bag, which keeps only its answer. For
+  each of the three commands, test/memory.sh compares the built program's peak at 10,000 ticks and at
+  5 million, or 100 million without a trace. It's skipped without GNU time.
 - That each desk's name and byte are the right ones.
 - The assembler, the handbook, reading the command line and `--mail`, and which of 1, 2 and 3 a
   failure exits with.
@@ -197,4 +218,5 @@ letters.
 
 Measured by hand: about 200 million ticks a second, or 3 million with a trace. Memory stayed under
 1 MB for 15 billion ticks, and for 35 million with a trace. A sheet is held in memory whole: one with
-a million short bags took about a second to set or play, and up to 160 MB.
+a million short bags took about a second to set or play, and up to 160 MB. `--last` runs each bag twice,
+first to find its end, so with a small N it takes about twice as long as a run with no trace.
