@@ -172,36 +172,38 @@ Proved, for every program and all mail, in `run`, `play` and `set`, with or with
   the bell within the limit. Its tick count is the tick on which the run ended.
 - **The limit.** A run is cut off exactly when it reaches the limit with no bell, fault or wrong
   letter. No run takes more ticks than its limit.
-- **A challenge or a sheet** is solved exactly when every one of its bags is delivered, and is express exactly
-  when their ticks add up to no more than the express time. The total is the sum for the bags that
-  were run, and a judged program exits with 0 for just those two verdicts.
-- **The right letters** for a built-in bag are those that its challenge's task describes, and mail makes a bag
-  exactly when it follows the challenge's rule.
-- **A trace changes nothing,** whether it's full or from `--last`: each bag that has an answer ends on
-  the same tick, in the same way. An open bag is held to the same rules with a trace as without.
+- **A challenge or a sheet** is solved exactly when every one of its bags is delivered. A solution is
+  `express` exactly when its total is no more than the express time. The total is the sum of the ticks
+  for the bags that were run. A judged program exits with 0 for just `solved` and `express`.
+- **The right letters** for a built-in bag are those that its challenge's task describes. `run` never
+  uses mail that breaks the challenge's rule.
+- **A trace changes nothing.** Verdicts, tick counts and finished sheets are the same with `--trace` or
+  `--last` as without.
 - **A trace's lines** are made in order, and none twice. Each is made from its own tick's number, move
-  and answers, even if `--last` leaves out the tick on which the work began.
+  and answers, even if `--last` leaves out the tick on which the work began. Which ticks get a line is
+  only tested.
 - **An open bag** is delivered exactly when the program rings the bell within the limit, having posted
   at most 10,000 letters. Those letters become its answer.
 - **`set`** prints a sheet, and exits with 0, exactly when every bag is delivered. The sheet keeps its
   task, limit, mail and given answers. The program earns `express` on it in exactly the express time,
   and setting it again with that program gives the same sheet.
-- **A built-in challenge's sheet** is played with the bags, limit and express time that `run` uses.
+- **A built-in challenge's sheet** has the bags, limit and express time that `run` uses.
 
 Without a trace, the run of a bag that has an answer is also proved to end, never to crash, and to
-allocate no memory. Otherwise the proofs cover the runs that end and whose output could be written.
-The compiler checks that the judging uses no clock, file or source of chance, so the same program and
-mail give the same run.
+allocate no memory. With a trace or an open bag, the proofs assume that the command doesn't crash or
+hang. They all assume that its output can be written. The compiler checks that the judging uses no
+clock, file or source of chance, so the same program and mail give the same run.
 
-The proofs start from the parsed command line, the parsed sheet and the program's bytes, and stop at
-the values that are to be printed. These are only tested:
-- Reading a sheet and naming its mistakes, and that a printed sheet reads back the same. What's proved
-  of playing a printed sheet, or setting it again, relies on that.
-- The words and numbers as they're printed, and the lines of a trace. For random programs, every
-  line of the trace and the exact fault are compared with a plain model's.
-- That `--last N` shows all of the last N lines, and no others. Working out where they begin is proved.
-  What's printed is compared with the end of the full trace, for random programs and for each way that
-  a bag can end.
+The proofs cover the judging. They start once a command has been picked and its input has been read,
+and they stop before anything is printed. These are only tested:
+- Reading the command line, starting the right command, and passing on its exit code. That includes
+  taking any `--mail` that follows the challenge's rule, and which of 1, 2 and 3 a failure exits with.
+- Reading a sheet and naming its mistakes, and that a printed sheet reads back the same. The rules
+  above rely on that whenever a printed sheet is played or set again.
+- That reports and traces print what the judging found, in the right words and numbers.
+- That `--trace` shows every move, and that `--last N` shows the last N and no others. For random
+  programs, each tick's line is compared with a plain model's, and `--last` with the end of the full
+  trace. `--last` is also tried on each way that a bag can end.
 - That the bags and the limits stay as they are, and that the bags are hard to pass by luck: the long
   ones are varied, the short ones include the smallest jobs, and a range of likely slips is caught.
   That isn't every mistake, and a program that memorizes the answers passes.
@@ -210,8 +212,7 @@ the values that are to be printed. These are only tested:
   each of the three commands, test/memory.sh compares the built program's peak at 10,000 ticks and at
   5 million, or 100 million without a trace. It's skipped without GNU time.
 - That each desk's name and byte are the right ones.
-- The assembler, the handbook, reading the command line and `--mail`, and which of 1, 2 and 3 a
-  failure exits with.
+- `assemble`, and what `challenges` and `desks` print.
 
 Checked at run time: that a challenge's own mail follows its rule, and that a bag has fewer than 2^31
 letters.
