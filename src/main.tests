@@ -523,3 +523,18 @@ test "the help mentions --last" with scenarios {
     expect run_command("{each("run", "play", "set")} --help").stdout.contains("--last N")
   })
 }
+
+test "a sheet that has lost bags has lost its express time too" with scenarios {
+  with_tool(() => {
+    save_program(forwarder)
+    whole = run_command("sheet forward").stdout
+    expect run_command("play - p", input: whole).stdout
+      .ends_with("solved: 432 ticks (the express time is 338)\n")
+    expect run_command("play - p", input: whole.lines()[..5].join("\n")) == printed(0, [
+      "bag 1: delivered in 14 ticks",
+      "bag 2: delivered in 6 ticks",
+      "bag 3: delivered in 402 ticks",
+      "solved: 422 ticks",
+    ])
+  })
+}
