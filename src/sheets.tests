@@ -121,6 +121,22 @@ test "a sheet reads back as it was written" (sheet: Sheet) {
   expect parse_draft(bytes) == Draft { task, limit: sheet.limit, express: sheet.express, bags }
 }
 
+// So a program that earns `express` on what's left would earn it on the whole.
+test "wherever a sheet is cut short, an express time that's left is no easier to meet" (
+  limit: Limit,
+  express: ExpressTime,
+  first: Bag,
+  others: List<Bag>,
+) {
+  whole = Sheet { task: "express: 99999999", limit, express, bags: [first] + others }
+  bytes = written(whole)
+  for size in 0..=bytes.size {
+    left = parse(bytes[..size]) catch _ { continue }
+    time = left.express else continue
+    expect left.bags == whole.bags and left.limit == whole.limit and time <= express
+  }
+}
+
 test "a task with odd characters at its ends is kept as written" {
   task = each("t\r", "t \r", "\r", "\rt", "#", "\u{c}t\u{c}", "\u{a0}", "\u{feff}")
   sheet = parse("bag: =>\ntask: {task} \n")
