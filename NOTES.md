@@ -19,6 +19,8 @@ None.
 9. Playing a built-in challenge's sheet gives exactly what `run` gives.
 10. The lines that `--last` shows for a bag are exactly the end of its full trace.
 11. `--last` never changes a verdict, a tick count, an exit code or a finished sheet.
+12. Wherever a printed sheet is cut short, a program earns `express` on what's left only if it does on
+    the whole sheet.
 
 Rules 1 to 6, 10 and 11 hold for `run`, `play` and `set` alike. Rule 6 holds with `--last N` too,
 however large N is.

@@ -88,9 +88,9 @@ Write the task and some bags on a *sheet*, and solve it yourself. A bag with no 
 ```
 task: Post each letter doubled.
 limit: 100000
-express: 28
 bag: 1 2 3 => 2 4 6
 bag: -5 => -10
+express: 28
 ```
 
 Pass that on, and anyone can play it:
@@ -119,6 +119,10 @@ the exit code is 2.
 
 That an express time can be met is promised for the five challenges, and for sheets as `set` prints
 them. `play` takes a time or an answer that was written by hand on trust.
+
+Nothing marks a sheet's end, so one that's cut short may still be played, on what's left of it, and a
+program may solve that and not the whole. But `set` and `sheet` print the express time last, so a
+program earns `express` on what's left only if it does on the whole sheet.
 
 ## The office
 
@@ -200,6 +204,7 @@ and they stop before anything is printed. These are only tested:
   taking any `--mail` that follows the challenge's rule, and which of 1, 2 and 3 a failure exits with.
 - Reading a sheet and naming its mistakes, and that a printed sheet reads back the same. The rules
   above rely on that whenever a printed sheet is played or set again.
+- That cutting a printed sheet short never makes `express` easier. Random sheets are cut at every byte.
 - That reports and traces print what the judging found, in the right words and numbers.
 - That `--trace` shows every move, and that `--last N` shows the last N and no others. For random
   programs, each tick's line is compared with a plain model's, and `--last` with the end of the full

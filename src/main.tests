@@ -188,11 +188,11 @@ test "sheet prints a challenge with all of its bags" with scenarios {
     expect run_command("sheet ledger") == printed(0, [
       "task: Start x at 0. For each k from n down to 1, set x to 31 * x + k. Post x.",
       "limit: 200000000",
-      "express: 35000062",
       "bag: 3 => 2946",
       "bag: 1 => 1",
       "bag: 5000000 => -775546272",
       "bag: 2 => 63",
+      "express: 35000062",
     ])
 
     expect run_command("sheet juggling").exit_code == 2
@@ -213,10 +213,10 @@ const doubler = """
 const doubles = """
   task: Post each letter doubled: #1 first.
   limit: 100000
-  express: 42
   bag: 1 2 3 => 2 4 6
   bag: -5 => -10
   bag: 2147483647 0 => -2 0
+  express: 42
 
   """
 
@@ -332,7 +332,7 @@ test "set may use the whole of the sheet's limit, and an answer may be empty" wi
   with_tool(() => {
     write_file("s", "task: Post nothing.\nlimit: 1\nbag:\nbag: 4 5 =>\n")
     expect run_command("set s -", input: [0x00, 0x05, 0, 0]) == CommandResult {
-      stdout: "task: Post nothing.\nlimit: 1\nexpress: 2\nbag: =>\nbag: 4 5 =>\n",
+      stdout: "task: Post nothing.\nlimit: 1\nbag: =>\nbag: 4 5 =>\nexpress: 2\n",
       stderr: "bag 1: delivered in 1 tick\nbag 2: delivered in 1 tick\nsolved: 2 ticks\n",
     }
   })
@@ -481,8 +481,8 @@ test "set shows the last lines on standard error, for answered and open bags" wi
     save_program(squarer)
     draft = "task: Post the letter squared.\nbag: 3 => 9\nbag: -4\n"
     expect run_command("set - p --last 2", input: draft) == CommandResult {
-      stdout: "task: Post the letter squared.\nlimit: 100000\nexpress: 18\n"
-        + "bag: 3 => 9\nbag: -4 => 16\n",
+      stdout: "task: Post the letter squared.\nlimit: 100000\n"
+        + "bag: 3 => 9\nbag: -4 => 16\nexpress: 18\n",
       stderr: """
          tick  move  tube                        capsule  just landed
             8     7  mul.out -> outbox                 9  mul.out=9

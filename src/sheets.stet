@@ -2,9 +2,9 @@
 //
 //   task: Post each letter doubled.
 //   limit: 100000
-//   express: 28
 //   bag: 1 2 3 => 2 4 6
 //   bag: -5 => -10
+//   express: 28
 import ./challenges { Challenge }
 import ./judge { Bag, Limit, Mail, max_letters }
 
@@ -35,10 +35,12 @@ pub fn write<E>(sheet: Sheet, print: fn([u8]) fails E) fails E {
   // Before a bare LF, a task's own CR would be read back as part of the line's ending.
   print("task: {sheet.task}{if sheet.task.ends_with("\r") { "\r\n" } else { "\n" }}")
   print("limit: {sheet.limit}\n")
-  if sheet.express is some(time) { print("express: {time}\n") }
   for bag in sheet.bags {
     print("bag:{side_text(bag.mail)} =>{side_text(bag.expected)}\n")
   }
+
+  // This comes last, so that a sheet that's cut short can't keep its time and lose a bag.
+  if sheet.express is some(time) { print("express: {time}\n") }
 }
 
 // Each number brings the space before it, so that an empty side leaves none.

@@ -15,11 +15,11 @@ test "a sheet is written with single spaces, and none at the end of a line" {
   expect written(Sheet { task: "Do  it.", limit: 2000, express: 1234, bags }).utf8_lossy() == """
     task: Do  it.
     limit: 2000
-    express: 1234
     bag: 1000 -2 => 3 4
     bag: 5 =>
     bag: => 6
     bag: =>
+    express: 1234
 
     """
 }

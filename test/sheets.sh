@@ -15,7 +15,7 @@ done
 mail=$(seq -s ' ' -2147483648 -2147473649)
 { echo 'task: Post every letter.'; for _ in $(seq 100); do echo "bag: $mail"; done; } > draft
 timeout 20 "$PROGRAM" set draft forward.bin > finished 2> report
-[ "$(tail -n +4 finished | cut -d '>' -f 2 | uniq)" = " $mail" ]
+[ "$(sed -e '1,2d' -e '$d' finished | cut -d '>' -f 2 | uniq)" = " $mail" ]
 timeout 20 "$PROGRAM" play finished forward.bin > report
 [ "$(tail -n 1 report)" = 'express: 3,000,500 ticks (the express time is 3,000,500)' ]
 timeout 20 "$PROGRAM" set finished forward.bin > again 2> report
