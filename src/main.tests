@@ -538,3 +538,28 @@ test "a sheet that has lost bags has lost its express time too" with scenarios {
     ])
   })
 }
+
+test "a bare CR ends a listing's line, even after a comment" with scenarios {
+  with_tool(() => {
+    expect run_command("assemble -", input: "# hi\r0 -> bell\r").stdout.bytes == [0, 5, 0, 0]
+    expect run_command("assemble -", input: "# hi\rinbox -> outbox # one\r0 -> bell\r")
+      == CommandResult { stdout: "\u{1}\u{3}\0\0\0\u{5}\0\0" }
+    expect run_command("assemble -", input: "wait\r\nwait\n\r# note\rinbox -> outbx\n")
+      == CommandResult {
+        exit_code: 3,
+        stderr: "post: line 5: there's no desk 'outbx' to send to\n",
+      }
+  })
+}
+
+test "a bare CR ends a sheet's line, even after a comment" with scenarios {
+  with_tool(() => {
+    save_program(forwarder)
+    sheet = "task: t\nbag: 1 => 1\n# hard one\rbag: 2 => 3\n"
+    expect run_command("play - p", input: sheet) == printed(1, [
+      "bag 1: delivered in 6 ticks",
+      "bag 2: on tick 2, letter 1 was 2 and should be 3",
+      "wrong: 8 ticks",
+    ])
+  })
+}
