@@ -563,3 +563,46 @@ test "a bare CR ends a sheet's line, even after a comment" with scenarios {
     ])
   })
 }
+
+table LineEnding | text: Str {
+  lf             | "\n"
+  cr_lf          | "\r\n"
+  cr             | "\r"
+}
+
+table LineKind | in_listing: Str  | on_sheet: Str {
+  empty        | ""               | ""
+  blank        | " \t"            | " \t"
+  comment      | "# é"            | "# é"
+  plain        | "wait"           | "bag: 1 => 1"
+  other        | "7 -> a # seven" | "bag: 2 => 3"
+  only_once    | "top:"           | "express: 12"
+  bad          | "oops"           | "oops"
+}
+
+test "a listing or a sheet means the same with any mix of line endings" (
+  body: List<(LineKind, LineEnding)>,
+  last_ending: LineEnding?,
+) with scenarios {
+  with_tool(() => {
+    save_program(forwarder)
+    for command in ["assemble -", "play - p", "set - p"] {
+      is_listing = command == "assemble -"
+      var mixed = "", plain = ""
+      for (kind, ending) in body {
+        line = if is_listing { kind.in_listing } else { kind.on_sheet }
+
+        // An LF right after a CR is the rest of that ending, and makes no line of its own.
+        if not (mixed.ends_with("\r") and kind == :empty and ending == :lf) {
+          plain.add("{line}\n")
+        }
+
+        mixed.add("{line}{ending.text}")
+      }
+
+      last_line = if is_listing { "0 -> bell" } else { "task: t" }
+      expect run_command(command, input: "{mixed}{last_line}{last_ending?.text else ""}")
+        == run_command(command, input: "{plain}{last_line}\n")
+    }
+  })
+}
