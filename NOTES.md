@@ -21,6 +21,7 @@ None.
 11. `--last` never changes a verdict, a tick count, an exit code or a finished sheet.
 12. Wherever a printed sheet is cut short, a program earns `express` on what's left only if it does on
     the whole sheet.
+13. A listing or a sheet means the same, whichever of the three line endings it's written with.
 
 Rules 1 to 6, 10 and 11 hold for `run`, `play` and `set` alike. Rule 6 holds with `--last N` too,
 however large N is.
@@ -37,10 +38,8 @@ however large N is.
   underscores, and isn't a desk's name.
 - A sheet is checked whole before the program is read, even the lines that `--limit` or `set` replace.
   In `play`, an open bag is a bad line like any other, so the first of them all is the one that's named.
-- A sheet may begin with a byte order mark, and its last line needs no line ending. A line that isn't
-  UTF-8 is bad, even if it's a comment.
+- A sheet or a listing may begin with a byte order mark, and its last line needs no line ending. On a
+  sheet, a line that isn't UTF-8 is bad, even if it's a comment.
 - On a sheet, a line's name is in lower case, with the colon right after it. `=>` needs no spaces
-  around it. Only spaces and tabs are blank, so a form feed or a stray CR among numbers is a mistake.
-- A finished sheet's lines end in LF. The exception is a task whose own text ends in a CR, whose line
-  ends in CR LF so that it reads back the same.
+  around it. Only spaces and tabs are blank, so a form feed among numbers is a mistake.
 - If `set` can't write its report, it stops as `play` would, and prints no sheet.

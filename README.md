@@ -117,6 +117,9 @@ A sheet is UTF-8, and its lines come in any order. Blank lines, and those that b
 ignored. Anything else is a mistake, and so is an open bag in `play`. The first bad line is named, and
 the exit code is 2.
 
+In sheets and listings alike, a line ends at LF, CR LF or a bare CR, in any mix. Each is one ending when
+lines are counted, so LF and then CR is two. Every line of a printed sheet ends in LF alone.
+
 That an express time can be met is promised for the five challenges, and for sheets as `set` prints
 them. `play` takes a time or an answer that was written by hand on trust.
 
@@ -205,6 +208,7 @@ and they stop before anything is printed. These are only tested:
 - Reading a sheet and naming its mistakes, and that a printed sheet reads back the same. The rules
   above rely on that whenever a printed sheet is played or set again.
 - That cutting a printed sheet short never makes `express` easier. Random sheets are cut at every byte.
+- That a listing or a sheet means the same with any mix of line endings.
 - That reports and traces print what the judging found, in the right words and numbers.
 - That `--trace` shows every move, and that `--last N` shows the last N and no others. For random
   programs, each tick's line is compared with a plain model's, and `--last` with the end of the full

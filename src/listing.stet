@@ -3,6 +3,7 @@
 //           again -> jump.in    # A label stands for its move's number.
 //   again:  inbox -> outbox
 //           wait                # This is short for 0 -> bin.
+import ./lines
 import ./moves { Move, Source, Target }
 
 pub type Problem =
@@ -33,7 +34,7 @@ pub Mistake is Shown {
 pub fn parse(text: Str) -> List<Move> fails Mistake {
   // A move may name a later label, so the labels are collected first.
   var labels = Map<Text, Int>(), move_lines = List<(Int, Str)>()
-  for index, whole in text.lines() {
+  for index, whole in lines.of_text(text) {
     line = index + 1
     (code, _) = whole.cut('#')
     (before, after) = code.cut(':')

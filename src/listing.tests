@@ -30,6 +30,7 @@ test mistake {
   "32768 -> a"                 => "line 1: 32768 isn't between -32768 and 32767"
   "99999999999999999999 -> a"  => "line 1: 99999999999999999999 isn't between -32768 and 32767"
   "+99999999999999999999 -> a" => "line 1: +99999999999999999999 isn't between -32768 and 32767"
+  "\u{feff}wait"               => "accepted"
   "step_2: step_2 -> a"        => "accepted"
   "x.y: wait"                  => "line 1: 'x.y' can't be a label, which is a word that isn't a desk's name"
   "x: wait\nx: wait"           => "line 2: there's already a label 'x'"

@@ -7,6 +7,7 @@
 //   express: 28
 import ./challenges { Challenge }
 import ./judge { Bag, Limit, Mail, max_letters }
+import ./lines
 
 const default_limit = 100_000
 const blanks = ascii_set(" \t")
@@ -32,8 +33,7 @@ pub fn of(challenge: Challenge) -> Sheet {
 }
 
 pub fn write<E>(sheet: Sheet, print: fn([u8]) fails E) fails E {
-  // Before a bare LF, a task's own CR would be read back as part of the line's ending.
-  print("task: {sheet.task}{if sheet.task.ends_with("\r") { "\r\n" } else { "\n" }}")
+  print("task: {sheet.task}\n")
   print("limit: {sheet.limit}\n")
   for bag in sheet.bags {
     print("bag:{side_text(bag.mail)} =>{side_text(bag.expected)}\n")
@@ -99,7 +99,7 @@ fn parse_form<B: Owned>(bytes: [u8], read_bag: fn(Str) -> B fails Problem) -> Fo
   var reading = Reading<B> {}
 
   // Each line is decoded by itself, so that bad UTF-8 can't hide a mistake on an earlier one.
-  for index, line in (bytes.strip_prefix("\u{feff}") else bytes).lines() {
+  for index, line in lines.of_bytes(bytes) {
     reading.add(line, read_bag) catch problem { fail :bad_line(index + 1, problem) }
   }
 

@@ -30,8 +30,8 @@ fn complaint(bytes: [u8]) -> Text {
   "none"
 }
 
-test "lines come in any order, among comments, blanks and both line endings" {
-  text = "\u{feff}# A sheet\r\n\tbag:\t+1  -02\t3=>4 \r\n \t\n  # bag: x\nexpress:7\n"
+test "lines come in any order, among comments, blanks and all three line endings" {
+  text = "\u{feff}# A sheet\r\n\tbag:\t+1  -02\t3=>4 \r\n \t\n  # bag: x\rexpress:7\n"
     + " task: \tSay: #1  => é. \nlimit: +020\t\nbag: =>"
   expect parse(text) == Sheet {
     task: "Say: #1  => é.",
@@ -64,6 +64,8 @@ test complaint {
   "bag: 1\nlimit: 0"              => "line 1: this bag has no answer yet, so the sheet has to be set first"
   "bag:"                          => "line 1: this bag has no answer yet, so the sheet has to be set first"
   "bag: 1 => 2 => 3"              => "line 1: '=>' isn't a 32-bit number"
+  "task: \rt"                     => "line 1: the task is empty"
+  "bag: => 1\r2"                  => "line 2: expected task:, limit:, express: or bag:"
   "bag: 1 = > 2"                  => "line 1: '=' isn't a 32-bit number"
 }
 
@@ -80,7 +82,7 @@ test "a limit or an express time is one whole number, and at least 1" {
 }
 
 test "a letter is a 32-bit number" {
-  word = each("x", "1,2", "2147483648", "-2147483649", "-", "#", "1\r2", "1\u{c}2", "1\u{a0}2")
+  word = each("x", "1,2", "2147483648", "-2147483649", "-", "#", "1\u{c}2", "1\u{a0}2")
   line = each("bag: 1 {word} => 1", "bag: 1 => {word} 1")
   expect complaint(line) == "line 1: '{word}' isn't a 32-bit number"
 }
@@ -112,7 +114,7 @@ test "a line that isn't UTF-8 is bad, but doesn't hide an earlier mistake" {
 
 test "a sheet reads back as it was written" (sheet: Sheet) {
   // These are the tasks that a line can hold.
-  task = sheet.task.replace("\n", "\r").trim_chars(ascii_set(" \t"))
+  task = sheet.task.replace("\n", " ").replace("\r", " ").trim_chars(ascii_set(" \t"))
   if task.is_empty() { return }
   bytes = written(Sheet { ..sheet, task })
   expect parse(bytes) == Sheet { ..sheet, task }
@@ -138,10 +140,15 @@ test "wherever a sheet is cut short, an express time that's left is no easier to
 }
 
 test "a task with odd characters at its ends is kept as written" {
-  task = each("t\r", "t \r", "\r", "\rt", "#", "\u{c}t\u{c}", "\u{a0}", "\u{feff}")
+  task = each("#", "\u{c}t\u{c}", "\u{a0}", "\u{feff}")
   sheet = parse("bag: =>\ntask: {task} \n")
   expect sheet.task == task
   expect parse(written(sheet)) == sheet
+}
+
+test "a CR ends a task, so a sheet's lines are written with LF alone" {
+  sheet = parse("task: {each("t\r", "t\r\r\n", "t \r \n")}bag: =>\r\n")
+  expect written(sheet).utf8_lossy() == "task: t\nlimit: 100000\nbag: =>\n"
 }
 
 test "each challenge's sheet reads back as it was written" {
