@@ -46,11 +46,23 @@ test "a program that only knows the example is wrong" with scenarios {
   })
 }
 
-test "an empty program is a fault" with scenarios {
+test "an empty program is refused" with scenarios {
   with_tool(() => {
-    expect run_command("run forward -") == printed(1, [
-      "bag 1: on tick 1, there's no move 0, and the bell hasn't rung",
-      "fault: 1 tick",
+    write_file("s", doubles)
+    options = each("", "--trace", "--last 2")
+    refusal = "refused: the program has no moves"
+    expect run_command("run forward - {options}") == printed(3, [refusal])
+    expect run_command("play s - {options}") == printed(3, [refusal])
+    expect run_command("set s - {options}") == CommandResult { exit_code: 3, stderr: "{refusal}\n" }
+  })
+}
+
+test "running past the last move is a fault" with scenarios {
+  with_tool(() => {
+    save_program("wait")
+    expect run_command("run forward p") == printed(1, [
+      "bag 1: on tick 2, there's no move 1, and the bell hasn't rung",
+      "fault: 2 ticks",
     ])
   })
 }
@@ -161,6 +173,15 @@ test "assemble prints bytes, or else only the mistake" with scenarios {
       exit_code: 3,
       stderr: "post: line 2: there's no desk 'attic' to send to\n",
     }
+  })
+}
+
+test "assemble makes no empty program, and names a bad line first" with scenarios {
+  with_tool(() => {
+    expect run_command("assemble -", input: each("", "# To do.\n\nstart:\n"))
+      == CommandResult { exit_code: 3, stderr: "post: the listing has no moves\n" }
+    expect run_command("assemble -", input: "start:\nstart:\n")
+      == CommandResult { exit_code: 3, stderr: "post: line 2: there's already a label 'start'\n" }
   })
 }
 
