@@ -8,6 +8,7 @@ import ./handbook
 import ./judge { Limit, Mail }
 import ./listing
 import ./moves
+import ./office
 import ./session { Plan, Verdict }
 import ./sheets { Sheet }
 import ./tracing { LineCount, Trace }
@@ -49,6 +50,10 @@ RunOptions is cli.Cli {
 
 PlayOptions is cli.Cli { last as "--last N", limit as "--limit N" }
 SetOptions is cli.Cli { last as "--last N" }
+
+// No command runs a program that has no moves, or makes one.
+claim before office.Office.tick(_, program, _) { program.size >= 1 }
+claim before moves.encode(program) { program.size >= 1 }
 
 const trouble = u8(2)
 const closed_pipe = u8(141)
