@@ -7,7 +7,8 @@ None.
 1. Every answer lands on exactly the tick promised, however many clerks are busy. Until then the
    out-tray holds the old one. A jump is the dispatcher's answer, and is just as punctual.
 2. The same program and mail always give the same run, with or without a trace.
-3. A program that names a desk that doesn't exist is refused before any of it runs.
+3. A program that names a desk that doesn't exist is refused before any of it runs. So is one with no
+   moves, and `assemble` never makes one.
 4. A program that never finishes is cut off, and one that finishes within the limit never is.
 5. A challenge or a sheet counts as solved only if the program posts exactly the right letters for
    every bag. For an open bag, which only `set` takes, any letters are right, up to 10,000 of them.

@@ -154,11 +154,11 @@ program earns `express` on what's left only if it does on the whole sheet.
 | `wrong` | A letter was wrong, extra or missing | 1 |
 | `fault` | The inbox was empty, or a pigeonhole or the next move didn't exist | 1 |
 | `cut off` | The bell hadn't rung by the limit | 1 |
-| `refused` | The bytes name a desk that doesn't exist, or aren't whole, valid moves | 3 |
+| `refused` | There are no bytes, or they name a desk that doesn't exist, or aren't whole, valid moves | 3 |
 
-`assemble` exits with 3 for a mistake in a listing. A bad command line, a mistake on a sheet, a file
-that can't be read or output that can't be written exits with 2. The exceptions are a closed pipe, as
-after `| head`, which is 141, and `--help` that can't be written, which is 101.
+`assemble` exits with 3 for a listing that has a mistake or no moves. A bad command line, a mistake on
+a sheet, a file that can't be read or output that can't be written exits with 2. The exceptions are a
+closed pipe, as after `| head`, which is 141, and `--help` that can't be written, which is 101.
 
 ## What's proved, and what's tested
 
@@ -172,9 +172,9 @@ Proved, for every program and all mail, in `run`, `play` and `set`, with or with
 - **Desks.** Shelves, in-trays and pigeonholes keep what they were last sent, and the inbox gives
   each letter once, in order. A tick faults exactly when it needs a letter, a pigeonhole or a move
   that isn't there, and says which.
-- **Refusal.** Bytes are accepted exactly when they're whole moves between desks that exist, with no
-  stray number. Each is read by the table that `desks` prints. A refusal names the first bad move and
-  a true flaw in it, and nothing of a refused program is run.
+- **Refusal.** Bytes are accepted exactly when they're one or more whole moves between desks that exist,
+  with no stray number. Each is read by the table that `desks` prints. Unless there are no bytes, a
+  refusal names the first bad move and a true flaw in it. Nothing of a refused program is run.
 - **A bag** is delivered exactly when the program posts the right letters, and no others, and rings
   the bell within the limit. Its tick count is the tick on which the run ended.
 - **The limit.** A run is cut off exactly when it reaches the limit with no bell, fault or wrong
@@ -221,7 +221,8 @@ and they stop before anything is printed. These are only tested:
   each of the three commands, test/memory.sh compares the built program's peak at 10,000 ticks and at
   5 million, or 100 million without a trace. It's skipped without GNU time.
 - That each desk's name and byte are the right ones.
-- `assemble`, and what `challenges` and `desks` print.
+- What `assemble`, `challenges` and `desks` print. Of `assemble`, it's proved just that a program that
+  it encodes has at least one move.
 
 Checked at run time: that a challenge's own mail follows its rule, and that a bag has fewer than 2^31
 letters.

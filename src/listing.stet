@@ -4,7 +4,7 @@
 //   again:  inbox -> outbox
 //           wait                # This is short for 0 -> bin.
 import ./lines
-import ./moves { Move, Source, Target }
+import ./moves { Move, Program, Source, Target }
 
 pub type Problem =
   | not_a_move
@@ -14,24 +14,29 @@ pub type Problem =
   | bad_label(Text)
   | repeated_label(Text)
 
-pub data Mistake { line: Int, problem: Problem }
+pub type Mistake = bad_line(line: Int, problem: Problem) | no_moves
 
 pub Mistake is Shown {
   fn text(self) -> Text {
-    problem = match @problem {
-      :not_a_move => "expected FROM -> TO, or wait"
-      :no_source(name) => "'{name}' isn't a number, a label or a desk to send from"
-      :no_target(name) => "there's no desk '{name}' to send to"
-      :out_of_range(name) => "{name} isn't between -32768 and 32767"
-      :bad_label(name) => "'{name}' can't be a label, which is a word that isn't a desk's name"
-      :repeated_label(name) => "there's already a label '{name}'"
+    match self {
+      :bad_line(line, problem) => "line {line}: {problem.message()}"
+      :no_moves => "the listing has no moves"
     }
-
-    "line {@line}: {problem}"
   }
 }
 
-pub fn parse(text: Str) -> List<Move> fails Mistake {
+fn Problem.message(self) -> Text {
+  match self {
+    :not_a_move => "expected FROM -> TO, or wait"
+    :no_source(name) => "'{name}' isn't a number, a label or a desk to send from"
+    :no_target(name) => "there's no desk '{name}' to send to"
+    :out_of_range(name) => "{name} isn't between -32768 and 32767"
+    :bad_label(name) => "'{name}' can't be a label, which is a word that isn't a desk's name"
+    :repeated_label(name) => "there's already a label '{name}'"
+  }
+}
+
+pub fn parse(text: Str) -> Program fails Mistake {
   // A move may name a later label, so the labels are collected first.
   var labels = Map<Text, Int>(), move_lines = List<(Int, Str)>()
   for index, whole in lines.of_text(text) {
@@ -40,8 +45,8 @@ pub fn parse(text: Str) -> List<Move> fails Mistake {
     (before, after) = code.cut(':')
     if after is not none {
       name = before.trim()
-      if not can_be_label(name) { fail Mistake { line, problem: :bad_label(name) } }
-      if labels.has(name) { fail Mistake { line, problem: :repeated_label(name) } }
+      if not can_be_label(name) { fail :bad_line(line, :bad_label(name)) }
+      if labels.has(name) { fail :bad_line(line, :repeated_label(name)) }
       labels[name] = move_lines.size
     }
 
@@ -49,9 +54,11 @@ pub fn parse(text: Str) -> List<Move> fails Mistake {
     if not move.is_empty() { move_lines.push((line, move)) }
   }
 
+  if move_lines.is_empty() { fail :no_moves }
+
   var program = List<Move>()
   for (line, move) in move_lines {
-    program.push(parse_move(move, labels) catch problem { fail Mistake { line, problem } })
+    program.push(parse_move(move, labels) catch problem { fail :bad_line(line, problem) })
   }
 
   program

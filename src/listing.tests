@@ -13,7 +13,12 @@ test "labels, comments, blank lines and wait" {
 }
 
 test "a printed program reads back the same" (program: List<Move>) {
-  expect parse(program.map(move => "{move}").join("\n")) == program
+  text = program.map(move => "{move}").join("\n")
+  if program.is_empty() {
+    expect parse(text) fails :no_moves
+  } else {
+    expect parse(text) == program
+  }
 }
 
 fn mistake(text: Str) -> Text {

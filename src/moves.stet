@@ -55,27 +55,36 @@ pub Move is Shown {
   }
 }
 
+pub type Program = List<Move> where it.size >= 1
+
 pub type Flaw = no_source(u8) | no_target(u8) | stray_number | incomplete
 
 // Why some bytes aren't a program. Moves are numbered from 0.
-pub data Refusal { at: Size, flaw: Flaw }
+pub type Refusal = bad_move(at: Size, flaw: Flaw) | no_moves
 
 pub Refusal is Shown {
   fn text(self) -> Text {
-    problem = match @flaw {
-      :no_source(code) => "there's no desk 0x{code.hex(2)} to send from"
-      :no_target(code) => "there's no desk 0x{code.hex(2)} to send to"
-      :stray_number => "its last two bytes have to be 0 unless it sends a number"
-      :incomplete => "it has fewer than {move_size} bytes"
+    match self {
+      :bad_move(at, flaw) => "move {at}: {flaw.message()}"
+      :no_moves => "the program has no moves"
     }
-
-    "move {@at}: {problem}"
   }
 }
 
-pub fn decode(bytes: [u8]) -> List<Move> fails Refusal {
+fn Flaw.message(self) -> Text {
+  match self {
+    :no_source(code) => "there's no desk 0x{code.hex(2)} to send from"
+    :no_target(code) => "there's no desk 0x{code.hex(2)} to send to"
+    :stray_number => "its last two bytes have to be 0 unless it sends a number"
+    :incomplete => "it has fewer than {move_size} bytes"
+  }
+}
+
+pub fn decode(bytes: [u8]) -> Program fails Refusal {
   claim succeeds
-    == (bytes.size % 4 == 0 and every at in 0..bytes.size / 4 { is_move(bytes, 4 * at) })
+    == (bytes.size > 0
+      and bytes.size % 4 == 0
+      and every at in 0..bytes.size / 4 { is_move(bytes, 4 * at) })
 
   // Each move is the one that its bytes name.
   claim if succeeds {
@@ -83,25 +92,30 @@ pub fn decode(bytes: [u8]) -> List<Move> fails Refusal {
       and every at in 0..result.size { is_written_at(result[at], bytes, 4 * at) }
   }
 
-  // A refusal blames the first move that's at fault, for something that's true of it.
+  // A refusal says something that's true, and the move that it blames is the first that's at fault.
   claim if fails refusal {
-    has_flaw(bytes, 4 * refusal.at, refusal.flaw)
-      and every at in 0..refusal.at { is_move(bytes, 4 * at) }
+    match refusal {
+      :bad_move(blamed, flaw) => has_flaw(bytes, 4 * blamed, flaw)
+        and every at in 0..blamed { is_move(bytes, 4 * at) }
+      :no_moves => bytes.size == 0
+    }
   }
+
+  if bytes.is_empty() { fail :no_moves }
 
   var program = List<Move>()
   for at in 0..bytes.size / move_size {
     start = at * move_size
     from = Source.all.first_where(desk => desk.code == bytes[start])
-      else fail Refusal { at, flaw: :no_source(bytes[start]) }
+      else fail :bad_move(at, :no_source(bytes[start]))
     to = Target.all.first_where(desk => desk.code == bytes[start + 1])
-      else fail Refusal { at, flaw: :no_target(bytes[start + 1]) }
+      else fail :bad_move(at, :no_target(bytes[start + 1]))
     number = i16.wrap(bytes.load_be16(start + 2))
-    if from != :number and number != 0 { fail Refusal { at, flaw: :stray_number } }
+    if from != :number and number != 0 { fail :bad_move(at, :stray_number) }
     program.push(Move { from, to, number })
   }
 
-  if bytes.size % move_size != 0 { fail Refusal { at: program.size, flaw: :incomplete } }
+  if bytes.size % move_size != 0 { fail :bad_move(program.size, :incomplete) }
   program
 }
 

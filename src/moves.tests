@@ -5,12 +5,19 @@ test "the encoding, worked by hand" {
   expect encode(program) == bytes
 }
 
-test "decoding undoes encoding" (program: List<Move>) { expect decode(encode(program)) == program }
+test "decoding undoes encoding" (program: List<Move>) {
+  if program.is_empty() {
+    expect decode(encode(program)) fails :no_moves
+  } else {
+    expect decode(encode(program)) == program
+  }
+}
 
 test "a refusal says which move is at fault, and why" {
   expect refusal([0, 5, 0, 0, 0x99, 5, 0, 0]) == "move 1: there's no desk 0x99 to send from"
   expect refusal([0, 0xff, 0, 0]) == "move 0: there's no desk 0xff to send to"
   expect refusal([1, 3, 0, 1]) == "move 0: its last two bytes have to be 0 unless it sends a number"
+  expect refusal([0]) == "move 0: it has fewer than 4 bytes"
   expect refusal([0, 5, 0, 0, 1]) == "move 1: it has fewer than 4 bytes"
 }
 

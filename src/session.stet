@@ -1,7 +1,7 @@
 // Takes a program through a challenge's bags, and reports on each one and on the whole.
 import ./clerks { Clerks }
 import ./judge { Bag, Ending, Limit, Run }
-import ./moves { Move, Refusal }
+import ./moves { Move, Program, Refusal }
 import ./office { Delivery }
 import ./rules
 import ./sheets { Draft, DraftBag, ExpressTime, Sheet }
@@ -49,7 +49,7 @@ pub fn play<E>(bytes: [u8], plan: Plan, print: fn([u8]) fails E) -> Verdict fail
   score.verdict
 }
 
-fn judge_bags<E>(program: [Move], plan: Plan, print: fn([u8]) fails E) -> Score fails E {
+fn judge_bags<E>(program: Program, plan: Plan, print: fn([u8]) fails E) -> Score fails E {
   claim if succeeds { is_true_score(result, program, plan) }
 
   var ticks = 0
@@ -69,7 +69,7 @@ fn judge_bags<E>(program: [Move], plan: Plan, print: fn([u8]) fails E) -> Score 
 }
 
 fn judge_bag<E>(
-  program: [Move],
+  program: Program,
   bag: Bag,
   limit: Limit,
   trace: Trace,
@@ -146,7 +146,7 @@ pub fn set<E>(bytes: [u8], draft: Draft, trace: Trace, print: fn([u8]) fails E) 
 
 // Returns the bags that were run, each with its answer.
 fn set_bags<E>(
-  program: [Move],
+  program: Program,
   draft: Draft,
   trace: Trace,
   print: fn([u8]) fails E,
@@ -177,7 +177,7 @@ fn set_bags<E>(
 }
 
 fn set_bag<E>(
-  program: [Move],
+  program: Program,
   given: DraftBag,
   limit: Limit,
   trace: Trace,
