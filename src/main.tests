@@ -627,3 +627,32 @@ test "a listing or a sheet means the same with any mix of line endings" (
     }
   })
 }
+
+test "a task with a control character is a bad line, in set and in play" with scenarios {
+  with_tool(() => {
+    save_program(forwarder)
+    write_file("empty", "")
+    (command, sheet, line) = each(
+      ("set - p", "task: a\u{1b}[2Jb\nbag: 1\n", 1),
+      ("set - p", "bag: 1\rtask: a\u{1b}[2Jb\nlimit: 0\n", 2),
+      ("play - empty", "bag: 1 => 1\r\n\r\ntask: a\u{9b}2Jb\r\n", 3),
+    )
+
+    expect run_command(command, input: sheet) == CommandResult {
+      exit_code: 2,
+      stderr: "post: line {line}: the task holds a control character other than a tab\n",
+    }
+  })
+}
+
+test "a task may hold tabs and accents, and a comment may hold control characters" with scenarios {
+  with_tool(() => {
+    save_program(forwarder)
+    task = "task: Post\tevery letter, même Û."
+    draft = "# \u{1b}[1mMine\rexpress: 5\r{task}\r\r\nbag: 3 0 -4\rbag: 7 => 7\r"
+    expect run_command("set - p", input: draft) == CommandResult {
+      stdout: "{task}\nlimit: 100000\nbag: 3 0 -4 => 3 0 -4\nbag: 7 => 7\nexpress: 20\n",
+      stderr: "bag 1: delivered in 14 ticks\nbag 2: delivered in 6 ticks\nsolved: 20 ticks\n",
+    }
+  })
+}
