@@ -656,3 +656,22 @@ test "a task may hold tabs and accents, and a comment may hold control character
     }
   })
 }
+
+type ControlCode = u8 where it <= 0x1f or 0x7f <= it <= 0x9f
+
+test "no control character but a tab or LF is printed, wherever a sheet has one" (code: ControlCode)
+    with scenarios {
+  with_tool(() => {
+    save_program(forwarder)
+    sheet = "#c\ntask: tt\nlimit:9\nbag:1=>1\nexpress:6"
+    for at in 0..=sheet.size {
+      write_file("s", "{sheet[..at]}{Char(code)}{sheet[at..]}")
+      for command in ["play s p", "set s p"] {
+        output = run_command(command)
+        for char in "{output.stdout}{output.stderr}".chars {
+          expect char is '\t' | '\n' | ' '..='~' or Int(char) >= 0xa0
+        }
+      }
+    }
+  })
+}

@@ -15,7 +15,14 @@ const blanks = ascii_set(" \t")
 // The ticks to match for all of the bags together.
 pub type ExpressTime = Int where it >= 1
 
-pub data Form<B> { task: Text, limit: Limit, express: ExpressTime?, bags: List<B> }
+// A task is printed as it was written, and may be someone else's, so it mustn't steer a terminal.
+pub type Task = Text where is_printable(it)
+
+fn is_printable(text: Str) -> Bool {
+  text.chars.all(char => char == '\t' or Int(char) is not 0x00..=0x1f | 0x7f..=0x9f)
+}
+
+pub data Form<B> { task: Task, limit: Limit, express: ExpressTime?, bags: List<B> }
   where bags.size >= 1
 
 // Every bag on a Sheet has its answer, so it can be played. A Draft has to be set first.
@@ -84,7 +91,7 @@ fn Problem.message(self) -> Text {
 
 // What the lines so far have said.
 type Reading<B: Owned> {
-  task: Text? = none,
+  task: Task? = none,
   limit: Limit? = none,
   express: ExpressTime? = none,
   bags: List<B> = [],
