@@ -23,6 +23,7 @@ None.
 12. Wherever a printed sheet is cut short, a program earns `express` on what's left only if it does on
     the whole sheet.
 13. A listing or a sheet means the same, whichever of the three line endings it's written with.
+14. Nothing on a sheet makes the command print a control character other than a tab or LF.
 
 Rules 1 to 6, 10 and 11 hold for `run`, `play` and `set` alike. Rule 6 holds with `--last N` too,
 however large N is.

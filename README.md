@@ -117,6 +117,9 @@ A sheet is UTF-8, and its lines come in any order. Blank lines, and those that b
 ignored. Anything else is a mistake, and so is an open bag in `play`. The first bad line is named, and
 the exit code is 2.
 
+A task is kept as written, but it's a mistake for one to hold a control character (U+0000 to U+001F, or
+U+007F to U+009F) other than a tab. A comment may hold them.
+
 In sheets and listings alike, a line ends at LF, CR LF or a bare CR, in any mix. Each is one ending when
 lines are counted, so LF and then CR is two. Every line of a printed sheet ends in LF alone.
 
@@ -209,6 +212,7 @@ and they stop before anything is printed. These are only tested:
   above rely on that whenever a printed sheet is played or set again.
 - That cutting a printed sheet short never makes `express` easier. Random sheets are cut at every byte.
 - That a listing or a sheet means the same with any mix of line endings.
+- That nothing on a sheet makes the command print a control character other than a tab or LF.
 - That reports and traces print what the judging found, in the right words and numbers.
 - That `--trace` shows every move, and that `--last N` shows the last N and no others. For random
   programs, each tick's line is compared with a plain model's, and `--last` with the end of the full
@@ -224,8 +228,8 @@ and they stop before anything is printed. These are only tested:
 - What `assemble`, `challenges` and `desks` print. Of `assemble`, it's proved just that a program that
   it encodes has at least one move.
 
-Checked at run time: that a challenge's own mail follows its rule, and that a bag has fewer than 2^31
-letters.
+Checked at run time: that a challenge's own mail follows its rule, that a bag has fewer than 2^31
+letters, and that no task holds a control character other than a tab.
 
 Measured by hand: about 200 million ticks a second, or 3 million with a trace. Memory stayed under
 1 MB for 15 billion ticks, and for 35 million with a trace. A sheet is held in memory whole: one with

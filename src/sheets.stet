@@ -32,7 +32,7 @@ pub type DraftBag = answered(Bag) | open(Mail)
 
 pub fn of(challenge: Challenge) -> Sheet {
   Sheet {
-    task: challenge.task,
+    task: Task.of(challenge.task) else panic("a challenge's own task is printable"),
     limit: challenge.limit,
     express: ExpressTime(challenge.express),
     bags: challenge.bags(),
@@ -60,6 +60,7 @@ pub type Problem =
   | unknown_line
   | repeated(name: Text)
   | empty_task
+  | control_in_task
   | not_ticks(name: Text)
   | not_a_letter(Text)
   | too_many_letters
@@ -82,6 +83,7 @@ fn Problem.message(self) -> Text {
     :unknown_line => "expected task:, limit:, express: or bag:"
     :repeated(name) => "'{name}' was given already"
     :empty_task => "the task is empty"
+    :control_in_task => "the task holds a control character other than a tab"
     :not_ticks(name) => "'{name}' has to be an integer from 1 to {Int.max_value()}"
     :not_a_letter(word) => "'{word}' isn't a 32-bit number"
     :too_many_letters => "a side of a bag has at most {max_letters.with_commas()} numbers"
@@ -128,7 +130,7 @@ fn Reading.add(edit self, bytes: [u8], read_bag: fn(Str) -> B fails Problem) fai
     "task" => {
       if @task is not none { fail :repeated(name) }
       if value.is_empty() { fail :empty_task }
-      @task = value
+      @task = Task.of(value) else fail :control_in_task
     }
     "limit" => {
       if @limit is not none { fail :repeated(name) }

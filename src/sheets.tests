@@ -114,7 +114,7 @@ test "a line that isn't UTF-8 is bad, but doesn't hide an earlier mistake" {
 
 test "a sheet reads back as it was written" (sheet: Sheet) {
   // These are the tasks that a line can hold.
-  task = sheet.task.replace("\n", " ").replace("\r", " ").trim_chars(ascii_set(" \t"))
+  task = sheet.task.trim_chars(ascii_set(" \t"))
   if task.is_empty() { return }
   bytes = written(Sheet { ..sheet, task })
   expect parse(bytes) == Sheet { ..sheet, task }
@@ -140,10 +140,25 @@ test "wherever a sheet is cut short, an express time that's left is no easier to
 }
 
 test "a task with odd characters at its ends is kept as written" {
-  task = each("#", "\u{c}t\u{c}", "\u{a0}", "\u{feff}")
+  task = each("#", "\u{2028}t\u{202e}", "\u{a0}", "\u{feff}")
   sheet = parse("bag: =>\ntask: {task} \n")
   expect sheet.task == task
   expect parse(written(sheet)) == sheet
+}
+
+test "a task is bad just if it holds a control character other than a tab, even at its ends" {
+  for code in 0..=255 {
+    char = Char(u8(code))
+    if char is '\n' | '\r' { continue }
+
+    if (code < 32 and code != 9) or 127 <= code < 160 {
+      for task in ["{char}", "{char}t", "t{char}", "t{char}t"] {
+        expect parse("bag: =>\ntask: {task}") fails :bad_line(2, :control_in_task)
+      }
+    } else {
+      expect parse("bag: =>\ntask: t{char}t").task == "t{char}t"
+    }
+  }
 }
 
 test "a CR ends a task, so a sheet's lines are written with LF alone" {
