@@ -2,7 +2,7 @@
 import cli
 import io
 import system
-import unix { Stderr }
+import unix { Stderr, Terminal }
 import ./challenges { Challenge }
 import ./handbook
 import ./judge { Limit, Mail }
@@ -199,6 +199,12 @@ fn set(sheet_file: cli.FileOrDash, file: cli.FileOrDash, options: SetOptions) ->
   claim if succeeds { (result == 0) == (show_sheet returned _) }
   claim if succeeds {
     last session.set(_, _, _, _) returned outcome and (result == 0) == (outcome.0 == :solved)
+  }
+
+  // At a terminal, all of a bag's lines are written before the next bag begins.
+  claim before session.set_bag(_, _, _, _, _) {
+    Terminal.is_terminal(:error) returned false
+      or after session.print_run(_, _, _) returned _ { flush_report returned _ }
   }
 
   draft = sheets.parse_draft(read(sheet_file))
