@@ -104,6 +104,7 @@ express: 28 ticks (the express time is 28)
 ```
 
 Both take `--trace` and `--last N`, and `-` for one of their two files. `play` takes `--limit N` too.
+At a terminal, `set` shows all of a bag's lines before it begins the next bag.
 To start from a built-in challenge, `tmp/post sheet postage` prints it as a sheet.
 
 | Line | How many | Meaning |
@@ -212,6 +213,9 @@ and they stop before anything is printed. These are only tested:
   above rely on that whenever a printed sheet is played or set again.
 - That cutting a printed sheet short never makes `express` easier. Random sheets are cut at every byte.
 - That a listing or a sheet means the same with any mix of line endings.
+- That a terminal has shown a finished bag while `set` runs the next. It's proved just that `set` flushes
+  its report there between bags. test/terminal.sh reads a real terminal, and is skipped without
+  util-linux's `script`.
 - That nothing on a sheet makes the command print a control character other than a tab or LF.
 - That reports and traces print what the judging found, in the right words and numbers.
 - That `--trace` shows every move, and that `--last N` shows the last N and no others. For random

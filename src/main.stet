@@ -212,9 +212,13 @@ fn set(sheet_file: cli.FileOrDash, file: cli.FileOrDash, options: SetOptions) ->
 
   // Standard error has no buffer of its own, and a write for each tick would slow a trace down.
   var unwritten = List<u8>()
-  (verdict, finished) = session.set(read(file), draft, trace, piece => {
-    unwritten.extend(piece)
-    if trace is :off or unwritten.size >= trace_buffer_size { flush_report(edit unwritten) }
+  shows_each_bag = trace is :off or Terminal.is_terminal(:error)
+  (verdict, finished) = session.set(read(file), draft, trace, progress => match progress {
+    :text(piece) => {
+      unwritten.extend(piece)
+      if unwritten.size >= trace_buffer_size { flush_report(edit unwritten) }
+    }
+    :end_of_bag => if shows_each_bag { flush_report(edit unwritten) }
   })
 
   flush_report(edit unwritten)

@@ -414,6 +414,18 @@ test "set traces on standard error, just as play does on standard output" with s
   })
 }
 
+test "set reports just the same at a terminal" with scenarios {
+  with_tool(() => {
+    save_program(doubler)
+    write_file("s", "task: Double.\nbag: 1 => 2\nbag: 3 4\n")
+    command = "set s p {each("", "--trace", "--last 2")}"
+    piped = run_command(command)
+    process = start_command(command, has_terminal: true)
+    expect process.wait_for_exit(1m) == 0
+    expect process.terminal_output().lines() == "{piped.stderr}{piped.stdout}".lines()
+  })
+}
+
 const forwarder = "1 -> jump.in\ninbox -> outbox\nunread -> jump.if\nwait\nwait\n0 -> bell"
 
 const squarer =

@@ -105,10 +105,17 @@ fn judge_bag<E>(
   })
 }
 
+// The next piece of a report, or word that all of a bag's lines have been given.
+pub type Progress = text([u8]) | end_of_bag
+
 // Reports as `play` does when there's no express time. Returns the finished sheet too, if every bag
 // was delivered.
-pub fn set<E>(bytes: [u8], draft: Draft, trace: Trace, print: fn([u8]) fails E) -> (Verdict, Sheet?)
-    fails E uses nothing {
+pub fn set<E>(
+  bytes: [u8],
+  draft: Draft,
+  trace: Trace,
+  report: fn(Progress) fails E,
+) -> (Verdict, Sheet?) fails E uses nothing {
   // Only bytes that aren't a program are refused, and none of them is run.
   claim if succeeds { (result.0 == :refused) == (moves.decode(bytes) fails _) }
   claim before judge.run_watched(program, _, _, _) { program == moves.decode(bytes) }
@@ -134,12 +141,12 @@ pub fn set<E>(bytes: [u8], draft: Draft, trace: Trace, print: fn([u8]) fails E) 
   }
 
   program = moves.decode(bytes) catch refusal {
-    print_refusal(refusal, print)
+    print_refusal(refusal, piece => report(:text(piece)))
     return (:refused, none)
   }
 
-  (score, bags) = set_bags(program, draft, trace, print)
-  print_score(score, none, print)
+  (score, bags) = set_bags(program, draft, trace, report)
+  print_score(score, none, piece => report(:text(piece)))
   if score.verdict != :solved { return (score.verdict, none) }
   (:solved, Sheet { task: draft.task, limit: draft.limit, express: ExpressTime(score.ticks), bags })
 }
@@ -149,7 +156,7 @@ fn set_bags<E>(
   program: Program,
   draft: Draft,
   trace: Trace,
-  print: fn([u8]) fails E,
+  report: fn(Progress) fails E,
 ) -> (Score, List<Bag>) fails E {
   claim if succeeds {
     (score, bags) = result
@@ -165,11 +172,12 @@ fn set_bags<E>(
     invariant are_filled_in(bags, draft.bags[..index])
     invariant ticks == total_ticks(program, bags, draft.limit) and ticks >= index
 
-    (run, bag) = set_bag(program, given, draft.limit, trace, print)
+    (run, bag) = set_bag(program, given, draft.limit, trace, piece => report(:text(piece)))
     proof judge.only_the_right_letters_are_delivered(run, program, bag, draft.limit)
     ticks += run.ticks
     bags.push(bag)
-    print_run(index, run, print)
+    print_run(index, run, piece => report(:text(piece)))
+    report(:end_of_bag)
     if failure(run.ending) is some(verdict) { return (Score { verdict, ticks }, bags) }
   }
 

@@ -22,6 +22,10 @@ fn reported(bytes: [u8], sheet: Sheet, express: Int?) -> (Verdict, List<u8>) {
   (verdict, report)
 }
 
+fn text_of(progress: Progress) -> Text {
+  if progress is :text(piece) { piece.utf8_lossy() } else { "" }
+}
+
 fn written(sheet: Sheet) -> List<u8> {
   var bytes = List<u8>()
   sheets.write(sheet, piece => bytes.extend(piece))
@@ -47,7 +51,7 @@ test "a sheet is set as the model says, earns express from its program, and is s
 
   var report = List<u8>()
   draft = Draft { task: "t", limit, express: 1, bags: all_mail.map(mail => DraftBag.open(mail)) }
-  (verdict, finished) = set(bytes, draft, :off, piece => report.extend(piece))
+  (verdict, finished) = set(bytes, draft, :off, progress => report.extend(text_of(progress)))
   expect (verdict, report) == reported(bytes, expected, none)
   expect finished == if runs.all(run => run.stop == :bell) { some(expected) } else { none }
 
@@ -69,8 +73,8 @@ fn compare_tail_with_full(bytes: [u8], bags: [Bag], limit: Limit, count: tracing
   for given in [bags.map(bag => DraftBag.answered(bag)), bags.map(bag => DraftBag.open(bag.mail))] {
     draft = Draft { task: "t", limit, express: none, bags: given }
     untraced = set(bytes, draft, :off, _ => {})
-    expect set(bytes, draft, :full, piece => full.add(piece.utf8_lossy())) == untraced
-    expect set(bytes, draft, :tail(count), piece => tail.add(piece.utf8_lossy())) == untraced
+    expect set(bytes, draft, :full, progress => full.add(text_of(progress))) == untraced
+    expect set(bytes, draft, :tail(count), progress => tail.add(text_of(progress))) == untraced
   }
 
   plan = Plan { bags, express: 10, limit, trace: :full }
