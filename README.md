@@ -129,7 +129,8 @@ them. `play` takes a time or an answer that was written by hand on trust.
 
 Nothing marks a sheet's end, so one that's cut short may still be played, on what's left of it, and a
 program may solve that and not the whole. But `set` and `sheet` print the express time last, so a
-program earns `express` on what's left only if it does on the whole sheet.
+program earns `express` on what's left only if it does on the whole sheet. A sheet whose time comes
+before its bags has no such protection until it's set again.
 
 ## The office
 
