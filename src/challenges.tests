@@ -200,7 +200,7 @@ fn ticks_taken(name: Str, challenge: Challenge, bags: [Bag]) -> Int {
   total
 }
 
-// test/run.sh does the same for ledger, whose last bag needs the built program's speed.
+// test/solutions.sh does the same for ledger, whose long bag needs the built program's speed.
 test "each express time is that of a solution" {
   for (name, challenge) in [
     ("forward", Challenge.forward),

@@ -1,3 +1,5 @@
+import ./complaints
+
 test "labels, comments, blank lines and wait" {
   text = """
     # Skips a move.
@@ -21,12 +23,9 @@ test "a printed program reads back the same" (program: List<Move>) {
   }
 }
 
-fn mistake(text: Str) -> Text {
-  _ = parse(text) catch e { return "{e}" }
-  "accepted"
-}
+fn complaint(text: Str) -> Text { complaints.of(() => parse(text)) }
 
-test mistake {
+test complaint {
   "wait\n\ninbox outbox"       => "line 3: expected FROM -> TO, or wait"
   "1 -> divide.go"             => "line 1: there's no desk 'divide.go' to send to"
   "outbox -> a"                => "line 1: 'outbox' isn't a number, a label or a desk to send from"
@@ -45,7 +44,7 @@ test mistake {
 }
 
 test "a label has to fit in a move" {
-  expect mistake("far -> jump.go\n" + "wait\n".repeat(32_767) + "far: wait")
+  expect complaint("far -> jump.go\n" + "wait\n".repeat(32_767) + "far: wait")
     == "line 1: far isn't between -32768 and 32767"
 }
 
@@ -59,7 +58,7 @@ test "a number of any length and sign is either read or said to be out of range"
   if -32_768 <= value <= 32_767 {
     expect parse("{word} -> a").map(move => Int(move.number)) == [value]
   } else {
-    expect mistake("{word} -> a") == "line 1: {word} isn't between -32768 and 32767"
+    expect complaint("{word} -> a") == "line 1: {word} isn't between -32768 and 32767"
   }
 }
 

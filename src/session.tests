@@ -26,12 +26,6 @@ fn text_of(progress: Progress) -> Text {
   if progress is :text(piece) { piece.utf8_lossy() } else { "" }
 }
 
-fn written(sheet: Sheet) -> List<u8> {
-  var bytes = List<u8>()
-  sheets.write(sheet, piece => bytes.extend(piece))
-  bytes
-}
-
 test "a sheet is set as the model says, earns express from its program, and is set the same again" (
   steps: List<Step>,
   first: judge.Mail,
@@ -56,7 +50,7 @@ test "a sheet is set as the model says, earns express from its program, and is s
   expect finished == if runs.all(run => run.stop == :bell) { some(expected) } else { none }
 
   sheet = finished else return
-  text = written(sheet)
+  text = sheets.written(sheet)
   (earned, played) = reported(bytes, sheets.parse(text), sheets.parse(text).express)
   expect earned == :express
   expect set(bytes, sheets.parse_draft(text), :off, _ => {}) == (verdict, finished)

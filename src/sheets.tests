@@ -1,4 +1,6 @@
-fn written(sheet: Sheet) -> List<u8> {
+import ./complaints
+
+pub fn written(sheet: Sheet) -> List<u8> {
   var bytes = List<u8>()
   write(sheet, piece => bytes.extend(piece))
   bytes
@@ -24,11 +26,7 @@ test "a sheet is written with single spaces, and none at the end of a line" {
     """
 }
 
-// What a player is told about these bytes.
-fn complaint(bytes: [u8]) -> Text {
-  _ = parse(bytes) catch mistake { return "{mistake}" }
-  "none"
-}
+fn complaint(bytes: [u8]) -> Text { complaints.of(() => parse(bytes)) }
 
 test "lines come in any order, among comments, blanks and all three line endings" {
   text = "\u{feff}# A sheet\r\n\tbag:\t+1  -02\t3=>4 \r\n \t\n  # bag: x\rexpress:7\n"

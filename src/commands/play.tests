@@ -82,7 +82,7 @@ test "play reads either file from standard input, but not both" with scenarios {
   })
 }
 
-// test/run.sh does the same with each challenge's own solution.
+// test/solutions.sh does the same with each challenge's own solution.
 test "playing a challenge's sheet gives just what run gives" with scenarios {
   with_tool(() => {
     name = each(Challenge.all).name
