@@ -12,6 +12,15 @@ test "assemble prints bytes, or else only the mistake" with scenarios {
   })
 }
 
+test "assemble gives each label its move's number" with scenarios {
+  with_tool(() => {
+    text = "end -> jump.go\nagain: wait\nagain->a\nend:\n258 -> bell\n"
+    assembled = run_command("assemble -", input: text)
+    expect assembled.exit_code == 0
+    expect assembled.stdout.bytes == [0, 0x61, 0, 3, 0, 0x04, 0, 0, 0, 0x0a, 0, 1, 0, 0x05, 1, 2]
+  })
+}
+
 test "assemble makes no empty program, and names a bad line first" with scenarios {
   with_tool(() => {
     expect run_command("assemble -", input: each("", "# To do.\n\nstart:\n"))

@@ -48,6 +48,28 @@ test "play cuts off each bag at the sheet's limit, or the one given" with scenar
   })
 }
 
+test "play stops at a bag that faults, which --limit lets it reach" with scenarios {
+  with_tool(() => {
+    write_file("s", "\u{feff}task: File a 9, and post it.\nlimit: 2\nbag: 255=>9\nbag: 256=>9")
+    program = listing.parse("""
+      inbox -> a
+      a -> file.in
+      9 -> file.go
+      a -> fetch.go
+      wait
+      wait
+      wait
+      fetch.out -> outbox
+      0 -> bell
+      """)
+    expect run_command("play s - --limit 9", input: moves.encode(program)) == printed(1, [
+      "bag 1: delivered in 9 ticks",
+      "bag 2: on tick 3, move 2 needs pigeonhole 256, which doesn't exist",
+      "fault: 12 ticks",
+    ])
+  })
+}
+
 test "play checks the whole sheet before the program" with scenarios {
   with_tool(() => {
     write_file("p", [0x7f, 0x05, 0, 0])

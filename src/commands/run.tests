@@ -1,7 +1,7 @@
 // `run`, which judges a program on a built-in challenge.
 import server/scenarios { CommandResult, run_command, write_file }
 import ../main { printed, save_program, with_tool }
-import ../samples { overlapped, patient }
+import ../samples { forwarder, overlapped, patient }
 
 test "the patient solution solves postage, and the overlapped one is express" with scenarios {
   with_tool(() => {
@@ -63,6 +63,14 @@ test "a missing desk is refused even in a move that would never be made" with sc
   })
 }
 
+test "a refusal names the first bad move, and has no trace" with scenarios {
+  with_tool(() => {
+    write_file("p", [0x00, 0x05, 0, 0, 0x00, 0x12, 0, 0, 0x01, 0x03, 0, 1, 0x00])
+    expect run_command("run forward p --trace")
+      == printed(3, ["refused: move 1: there's no desk 0x12 to send to"])
+  })
+}
+
 test "a player's own mail is judged, but isn't raced" with scenarios {
   with_tool(() => {
     save_program(overlapped)
@@ -82,9 +90,27 @@ test "mail that the challenge doesn't allow isn't run" with scenarios {
       stderr: "post: the mail for returns has to be from 1 to 255 letters (see --help)\n",
     }
 
+    expect run_command("run postage - --mail '1 2 3 4'") == CommandResult {
+      exit_code: 2,
+      stderr: "post: the mail for postage has to be three pairs of letters or more (see --help)\n",
+    }
+
     expect run_command("run forward - --mail {each("1,2", "2147483648")}") == CommandResult {
       exit_code: 2,
       stderr: "post: --mail takes 32-bit numbers, with spaces between them (see --help)\n",
     }
+  })
+}
+
+test "a program that waits out each jump solves forward, but isn't express" with scenarios {
+  with_tool(() => {
+    save_program(forwarder)
+    expect run_command("run forward p") == printed(0, [
+      "bag 1: delivered in 14 ticks",
+      "bag 2: delivered in 6 ticks",
+      "bag 3: delivered in 402 ticks",
+      "bag 4: delivered in 10 ticks",
+      "solved: 432 ticks (the express time is 338)",
+    ])
   })
 }

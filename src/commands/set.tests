@@ -63,8 +63,11 @@ test "an open bag's 10,001st letter is one too many" with scenarios {
 test "set checks the command line, then the sheet, and then the program" with scenarios {
   with_tool(() => {
     write_file("p", [0x7f, 0x05, 0, 0])
-    expect run_command("set - -", input: doubles).stderr
-      == "post: only one of SHEET and PROGRAM can be - (see --help)\n"
+    expect run_command("set - -", input: doubles) == CommandResult {
+      exit_code: 2,
+      stderr: "post: only one of SHEET and PROGRAM can be - (see --help)\n",
+    }
+
     expect run_command("set - p --limit 5", input: doubles).exit_code == 2
     expect run_command("set - {each("p", "missing")}", input: "bag: 1\ntask:")
       == CommandResult { exit_code: 2, stderr: "post: line 2: the task is empty\n" }

@@ -34,6 +34,46 @@ test "a trace names the comparer's answer" with scenarios {
   })
 }
 
+test "a trace shows four answers that land together, and two jumps in a row" with scenarios {
+  with_tool(() => {
+    save_program("""
+      9 -> file.go
+      6 -> mul.in
+      inbox -> mul.go
+      0 -> fetch.go
+      1 -> less.go
+      5 -> add.go
+      mul.out -> outbox
+      mul.out -> outbox
+      13 -> jump.go
+      11 -> jump.go
+      fetch.out -> outbox
+      0 -> bell
+      wait
+      less.out -> outbox
+      """)
+    sheet = "task: Keep every clerk busy.\nbag: 7 => 0 42 9 1 5\n"
+    expect run_command("play - p --trace", input: sheet) == printed(1, [
+      " tick  move  tube                        capsule  just landed",
+      "    1     0  9 -> file.go                      9",
+      "    2     1  6 -> mul.in                       6",
+      "    3     2  inbox -> mul.go                   7",
+      "    4     3  0 -> fetch.go                     0",
+      "    5     4  1 -> less.go                      1",
+      "    6     5  5 -> add.go                       5",
+      "    7     6  mul.out -> outbox                 0",
+      "    8     7  mul.out -> outbox                42  add.out=5  less.out=1  fetch.out=9  mul.out=42",
+      "    9     8  13 -> jump.go                    13",
+      "   10     9  11 -> jump.go                    11",
+      "   11    10  fetch.out -> outbox               9",
+      "   12    13  less.out -> outbox                1  jump=13",
+      "   13    11  0 -> bell                         0  jump=11",
+      "bag 1: on tick 13, the bell rang with 4 of 5 posted",
+      "wrong: 13 ticks",
+    ])
+  })
+}
+
 test "a trace changes nothing else, and is the same each time" with scenarios {
   with_tool(() => {
     save_program(overlapped)
@@ -155,6 +195,23 @@ test "set shows the last lines on standard error, for answered and open bags" wi
 
         """,
     }
+  })
+}
+
+test "set shows the last line of an open bag that faults, and prints no sheet" with scenarios {
+  with_tool(() => {
+    save_program("inbox -> add.go\nwait\nadd.out -> outbox")
+    expect run_command("set - p --last 1", input: "task: Post the letter.\nbag: 77\n")
+      == CommandResult {
+        exit_code: 1,
+        stderr: """
+           tick  move  tube                        capsule  just landed
+              3     2  add.out -> outbox                77  add.out=77
+          bag 1: on tick 4, there's no move 3, and the bell hasn't rung
+          fault: 4 ticks
+
+          """,
+      }
   })
 }
 
