@@ -2,16 +2,19 @@
 import random
 import ./judge { Bag, Limit, Mail }
 
-// `express` is the time to match for all of the bags together, and `limit` cuts off each bag.
-pub table Challenge | express: Size | limit: Limit | task: Str                            | mail_rule: Str {
-  forward           | 338           | 100_000      | "Post every letter, in order."       | "one letter or more"
-  postage           | 541           | 100_000
+// The ticks to match for all of the bags together.
+pub type ExpressTime = Int where it >= 1
+
+// `limit` cuts off each bag.
+pub table Challenge | express: ExpressTime | limit: Limit | task: Str                            | mail_rule: Str {
+  forward           | 338                  | 100_000      | "Post every letter, in order."       | "one letter or more"
+  postage           | 541                  | 100_000
     | "Each parcel is a weight and then a rate. Post weight * rate + 10 for each."
     | "three pairs of letters or more"
-  heaviest          | 1_951         | 100_000      | "Post the largest letter."
+  heaviest          | 1_951                | 100_000      | "Post the largest letter."
     | "one letter or more, and none is negative"
-  returns           | 2_128         | 100_000      | "Post the letters in reverse order." | "from 1 to 255 letters"
-  ledger            | 35_000_062    | 200_000_000
+  returns           | 2_128                | 100_000      | "Post the letters in reverse order." | "from 1 to 255 letters"
+  ledger            | 35_000_062           | 200_000_000
     | "Start x at 0. For each k from n down to 1, set x to 31 * x + k. Post x."
     | "one letter, n, which is at least 1"
 }

@@ -97,7 +97,7 @@ fn BadMail.message(self, challenge: Challenge) -> LogLine {
   }
 }
 
-fn make_plan(challenge: Challenge, options: RunOptions) -> Plan fails BadMail {
+fn challenge_plan(challenge: Challenge, options: RunOptions) -> Plan fails BadMail {
   claim if succeeds { result.limit == (options.limit else challenge.limit) }
   claim if succeeds { result.trace == choose_trace(options.trace, options.last) }
   claim if options.mail is none {
@@ -123,13 +123,15 @@ fn make_plan(challenge: Challenge, options: RunOptions) -> Plan fails BadMail {
 fn run(challenge: Challenge, file: cli.FileOrDash, options: RunOptions) -> u8 {
   // What's judged is the player's bytes, on the plan that was asked for.
   claim before session.play(judged, used, _) {
-    last read(file) returned given and judged == given and used == make_plan(challenge, options)
+    last read(file) returned given
+      and judged == given
+      and used == challenge_plan(challenge, options)
   }
 
-  claim if succeeds and make_plan(challenge, options) succeeds { session.play returned _ }
+  claim if succeeds and challenge_plan(challenge, options) succeeds { session.play returned _ }
   claim if succeeds { (result == 0) == (session.play returned :solved | :express) }
 
-  plan = make_plan(challenge, options) catch problem {
+  plan = challenge_plan(challenge, options) catch problem {
     return cli.report(cli.invalid("post", problem.message(challenge)))
   }
 
@@ -159,7 +161,7 @@ pub proof fn a_challenge_and_its_sheet_have_one_plan(
   trace: Bool,
   last: LineCount?,
 ) {
-  claim if make_plan(challenge, RunOptions { mail: none, trace, last, limit }) returns plan
+  claim if challenge_plan(challenge, RunOptions { mail: none, trace, last, limit }) returns plan
       and sheets.of(challenge) returns sheet {
     sheet_plan(sheet, PlayOptions { trace, last, limit }) == plan
   }

@@ -1,10 +1,11 @@
 // Takes a program through a challenge's bags, and reports on each one and on the whole.
+import ./challenges { ExpressTime }
 import ./clerks { Clerks }
 import ./judge { Bag, Ending, Limit, Run }
 import ./moves { Move, Program, Refusal }
 import ./office { Delivery }
 import ./rules
-import ./sheets { Draft, DraftBag, ExpressTime, Sheet }
+import ./sheets { Draft, DraftBag, Sheet }
 import ./tracing { Trace }
 
 pub table Verdict | word: Str | exit_code: u8 {
@@ -17,7 +18,7 @@ pub table Verdict | word: Str | exit_code: u8 {
 }
 
 // There's no express time for a player's own mail, and a sheet needn't have one.
-pub data Plan { bags: List<Bag>, express: Int?, limit: Limit, trace: Trace }
+pub data Plan { bags: List<Bag>, express: ExpressTime?, limit: Limit, trace: Trace }
 
 // The last line of a report. `ticks` is the total for the bags that were run.
 data Score { verdict: Verdict, ticks: Int }
@@ -249,7 +250,7 @@ fn print_run<E>(index: Size, run: Run, print: fn([u8]) fails E) fails E {
   print("bag {index + 1}: {run}\n")
 }
 
-fn print_score<E>(score: Score, express: Int?, print: fn([u8]) fails E) fails E {
+fn print_score<E>(score: Score, express: ExpressTime?, print: fn([u8]) fails E) fails E {
   line = "{score.verdict.word}: {judge.ticks_text(score.ticks)}"
   if score.verdict is :solved | :express and express is some(time) {
     print("{line} (the express time is {time.with_commas()})\n")
@@ -382,7 +383,7 @@ table failure(ending: Ending) -> Verdict? {
   :cut_off   => :cut_off
 }
 
-fn rank(ticks: Int, express: Int) -> Verdict {
+fn rank(ticks: Int, express: ExpressTime) -> Verdict {
   if ticks <= express { :express } else { :solved }
 }
 

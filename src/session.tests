@@ -15,7 +15,7 @@ fn assembled(steps: [Step]) -> List<u8> {
   moves.encode(listing.parse("{steps.map(step => step.text).join("\n")}\n0 -> bell"))
 }
 
-fn reported(bytes: [u8], sheet: Sheet, express: Int?) -> (Verdict, List<u8>) {
+fn reported(bytes: [u8], sheet: Sheet, express: ExpressTime?) -> (Verdict, List<u8>) {
   var report = List<u8>()
   plan = Plan { bags: sheet.bags, express, limit: sheet.limit, trace: :off }
   verdict = play(bytes, plan, piece => report.extend(piece))

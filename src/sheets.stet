@@ -5,15 +5,12 @@
 //   bag: 1 2 3 => 2 4 6
 //   bag: -5 => -10
 //   express: 28
-import ./challenges { Challenge }
+import ./challenges { Challenge, ExpressTime }
 import ./judge { Bag, Limit, Mail, max_letters }
 import ./lines
 
 const default_limit = 100_000
 const blanks = ascii_set(" \t")
-
-// The ticks to match for all of the bags together.
-pub type ExpressTime = Int where it >= 1
 
 // A task is printed as it was written, and may be someone else's, so it mustn't steer a terminal.
 pub type Task = Text where is_printable(it)
@@ -34,7 +31,7 @@ pub fn of(challenge: Challenge) -> Sheet {
   Sheet {
     task: Task.of(challenge.task) else panic("a challenge's own task is printable"),
     limit: challenge.limit,
-    express: ExpressTime(challenge.express),
+    express: challenge.express,
     bags: challenge.bags(),
   }
 }
@@ -134,20 +131,20 @@ fn Reading.add(edit self, bytes: [u8], read_bag: fn(Str) -> B fails Problem) fai
     }
     "limit" => {
       if @limit is not none { fail :repeated(name) }
-      @limit = parse_ticks(name, value)
+      @limit = parse_limit(value) else fail :not_ticks(name)
     }
     "express" => {
       if @express is not none { fail :repeated(name) }
-      @express = parse_ticks(name, value)
+      @express = parse_express_time(value) else fail :not_ticks(name)
     }
     "bag" => @bags.push(read_bag(value))
     else => fail :unknown_line
   }
 }
 
-fn parse_ticks(name: Str, value: Str) -> Limit fails Problem {
-  if value.to_int() is some(ticks) and ticks >= 1 { ticks } else { fail :not_ticks(name) }
-}
+fn parse_limit(value: Str) -> Limit? { Limit.of(try value.to_int()) }
+
+fn parse_express_time(value: Str) -> ExpressTime? { ExpressTime.of(try value.to_int()) }
 
 fn parse_bag(value: Str) -> DraftBag fails Problem {
   (left, some(right)) = value.cut_text("=>") else return :open(parse_side(value))
