@@ -44,8 +44,6 @@ pub Run is Shown {
   }
 }
 
-pub fn parse_letter(word: Str) -> i32? { i32.of(try word.to_int()) }
-
 pub fn ticks_text(ticks: Int) -> Text {
   if ticks == 1 { "1 tick" } else { "{ticks.with_commas()} ticks" }
 }

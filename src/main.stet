@@ -114,7 +114,7 @@ fn challenge_plan(challenge: Challenge, options: RunOptions) -> Plan fails BadMa
     else return Plan { bags: challenge.bags(), express: challenge.express, limit, trace }
 
   var mail: Mail = []
-  for word in text.words() { mail.push(judge.parse_letter(word) else fail :not_numbers) }
+  for word in text.words() { mail.push(sheets.parse_letter(word) else fail :not_numbers) }
 
   bag = challenge.bag(mail) else fail :breaks_rule
   Plan { bags: [bag], express: none, limit, trace }

@@ -160,10 +160,13 @@ fn parse_side(text: Str) -> Mail fails Problem {
   var letters: Mail = []
   for word in text.split_in(blanks) {
     if word.is_empty() { continue }
-    letter = judge.parse_letter(word) else fail :not_a_letter(word)
+    letter = parse_letter(word) else fail :not_a_letter(word)
     if letters.size == max_letters { fail :too_many_letters }
     letters.push(letter)
   }
 
   letters
 }
+
+// `--mail` writes its letters as a sheet does.
+pub fn parse_letter(word: Str) -> i32? { i32.of(try word.to_int()) }
