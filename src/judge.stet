@@ -56,7 +56,7 @@ pub fn run(program: [Move], bag: Bag, limit: Limit) -> Run uses nothing {
   claim if result.ending is :cut_off { result.ticks == limit }
   claim is_true_report(result, program, bag, limit)
 
-  run_watched(program, bag, limit, (_, _, _) => {})
+  run_ticks(program, bag.mail, bag.expected, limit, (_, _, _) => {})
 }
 
 // Like `run`, but shows `watch` each tick's number and delivery, and the clerks on that tick.
@@ -68,42 +68,7 @@ pub inline fn run_watched<E>(
 ) -> Run fails E {
   claim if succeeds { is_true_report(result, program, bag, limit) }
 
-  var post_office = Office.new()
-
-  // Letters are checked as they're posted and aren't kept, so that memory can't grow.
-  var posted: Size = 0
-  for done in 0..limit {
-    invariant post_office.follows_rules()
-    invariant post_office.past == history(program, bag.mail, done)
-    invariant post_office.past.size == done and not has_rung(post_office.past)
-    invariant posted <= bag.expected.size
-      and rules.posted(post_office.past) == bag.expected[..posted]
-
-    ticks = done + 1
-    sent = post_office.tick(program, bag.mail) catch fault {
-      return Run { ticks, ending: :fault(fault) }
-    }
-
-    watch(ticks, sent, post_office.clerks)
-
-    if sent.move.to == :outbox {
-      expected = bag.expected.get(posted)
-        else return Run { ticks, ending: :extra_letter(sent.capsule) }
-      if sent.capsule != expected {
-        return Run { ticks, ending: :wrong_letter(posted, sent.capsule, expected) }
-      }
-
-      posted += 1
-    } else if sent.move.to == :bell {
-      needed = bag.expected.size
-      return Run {
-        ticks,
-        ending: if posted == needed { :delivered } else { :rang_early(posted, needed) },
-      }
-    }
-  }
-
-  Run { ticks: limit, ending: :cut_off }
+  run_ticks(program, bag.mail, bag.expected, limit, watch)
 }
 
 // Like `run_watched`, for a bag whose answer isn't known. Returns the bag too, with the letters
@@ -118,33 +83,65 @@ pub inline fn run_open<E>(
     is_true_open_report(result.0, result.1, program, mail, limit)
   }
 
-  var post_office = Office.new(), bag = Bag { mail, expected: [] }
+  var kept = List<i32>()
+  report = run_ticks(program, mail, none, limit, (tick, sent, clerks) => {
+    invariant kept == rules.posted(history(program, mail, tick - 1))
+
+    watch(tick, sent, clerks)
+    if sent.move.to == :outbox and kept.size < max_letters { kept.push(sent.capsule) }
+  })
+
+  (report, Bag { mail, expected: kept })
+}
+
+// Every run goes through this loop. An open bag has no `answer`, and takes any letters that fit.
+inline fn run_ticks<E>(
+  program: [Move],
+  mail: Mail,
+  answer: [i32]?,
+  limit: Limit,
+  watch: fn(Int, Delivery, Clerks) fails E,
+) -> Run fails E {
+  (least, most) = if answer is some(letters) {
+    (letters.size, letters.size)
+  } else {
+    (0, max_letters)
+  }
+
+  var post_office = Office.new()
+
+  // Letters are checked as they're posted and aren't kept, so that memory can't grow.
+  var posted: Size = 0
   for done in 0..limit {
     invariant post_office.follows_rules()
     invariant post_office.past == history(program, mail, done)
     invariant post_office.past.size == done and not has_rung(post_office.past)
-    invariant bag.mail == mail and bag.expected.size <= max_letters
-    invariant rules.posted(post_office.past) == bag.expected
+    invariant posted <= most and rules.posted(post_office.past).size == posted
+    invariant if answer is some(letters) { rules.posted(post_office.past) == letters[..posted] }
 
     ticks = done + 1
     sent = post_office.tick(program, mail) catch fault {
-      return (Run { ticks, ending: :fault(fault) }, bag)
+      return Run { ticks, ending: :fault(fault) }
     }
 
     watch(ticks, sent, post_office.clerks)
 
     if sent.move.to == :outbox {
-      if bag.expected.size == max_letters {
-        return (Run { ticks, ending: :extra_letter(sent.capsule) }, bag)
+      if posted == most { return Run { ticks, ending: :extra_letter(sent.capsule) } }
+      if answer is some(letters) and sent.capsule != letters[posted] {
+        return Run { ticks, ending: :wrong_letter(posted, sent.capsule, letters[posted]) }
       }
 
-      bag.expected.push(sent.capsule)
+      posted += 1
     } else if sent.move.to == :bell {
-      return (Run { ticks, ending: :delivered }, bag)
+      return Run {
+        ticks,
+        ending: if posted < least { :rang_early(posted, least) } else { :delivered },
+      }
     }
   }
 
-  (Run { ticks: limit, ending: :cut_off }, bag)
+  Run { ticks: limit, ending: :cut_off }
 }
 
 // The program has made a move on each of these ticks, and has done nothing to end its run.

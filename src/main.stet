@@ -52,9 +52,8 @@ PlayOptions is cli.Cli { last as "--last N", limit as "--limit N" }
 SetOptions is cli.Cli { last as "--last N" }
 
 // No command runs a program that has no moves, or makes one.
-claim never uses office.Office.tick except [judge.run_watched, judge.run_open]
-claim before judge.run_watched(program, _, _, _) { program.size >= 1 }
-claim before judge.run_open(program, _, _, _) { program.size >= 1 }
+claim never uses office.Office.tick except [judge.run_ticks]
+claim before judge.run_ticks(program, _, _, _, _) { program.size >= 1 }
 claim before moves.encode(program) { program.size >= 1 }
 
 const trouble = u8(2)

@@ -28,7 +28,7 @@ data Score { verdict: Verdict, ticks: Int }
 pub fn play<E>(bytes: [u8], plan: Plan, print: fn([u8]) fails E) -> Verdict fails E uses nothing {
   // Only bytes that aren't a program are refused, and none of them is run.
   claim if succeeds { (result == :refused) == (moves.decode(bytes) fails _) }
-  claim before judge.run_watched(program, _, _, _) { program == moves.decode(bytes) }
+  claim before judge.run_ticks(program, _, _, _, _) { program == moves.decode(bytes) }
 
   claim if succeeds and moves.decode(bytes) returns program {
     (result is :solved | :express) == delivers_all(program, plan.bags, plan.limit)
@@ -119,8 +119,7 @@ pub fn set<E>(
 ) -> (Verdict, Sheet?) fails E uses nothing {
   // Only bytes that aren't a program are refused, and none of them is run.
   claim if succeeds { (result.0 == :refused) == (moves.decode(bytes) fails _) }
-  claim before judge.run_watched(program, _, _, _) { program == moves.decode(bytes) }
-  claim before judge.run_open(program, _, _, _) { program == moves.decode(bytes) }
+  claim before judge.run_ticks(program, _, _, _, _) { program == moves.decode(bytes) }
 
   claim if succeeds {
     result.0 != :express and (result.1 is not none) == (result.0 == :solved)
