@@ -192,7 +192,7 @@ fn solution(name: Str) -> List<Move> { listing.parse(solution_text(name)) }
 fn ticks_taken(name: Str, challenge: Challenge, bags: [Bag]) -> Int {
   var total = 0
   for bag in bags {
-    run = judge.run(solution(name), bag, challenge.limit)
+    run = judge.run(solution(name), bag.mail, bag.expected, challenge.limit)
     expect run.ending == :delivered
     total += run.ticks
   }
@@ -235,11 +235,11 @@ test "the other solutions deliver any mail that their challenges allow" (mail: M
 }
 
 test "the patient solution goes wrong if any one wait is left out" {
-  patient = solution("postage-patient")
+  (patient, bag) = (solution("postage-patient"), Challenge.postage.bags()[0])
   for at, move in patient {
     if move.to != :bin { continue }
     hasty = patient[..at] + patient[at + 1..]
-    expect judge.run(hasty, Challenge.postage.bags()[0], 1000).ending != :delivered
+    expect judge.run(hasty, bag.mail, bag.expected, 1000).ending != :delivered
   }
 }
 
@@ -322,7 +322,7 @@ fn finds_out(challenge: Challenge, mail: Mail, text: Str) -> Bool {
 }
 
 fn delivers(program: [Move], bag: Bag) -> Bool {
-  judge.run(program, bag, 5000).ending == :delivered
+  judge.run(program, bag.mail, bag.expected, 5000).ending == :delivered
 }
 
 test "heaviest finds out a program that never compares with the first letter" {

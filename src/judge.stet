@@ -48,50 +48,41 @@ pub fn ticks_text(ticks: Int) -> Text {
   if ticks == 1 { "1 tick" } else { "{ticks.with_commas()} ticks" }
 }
 
-pub fn run(program: [Move], bag: Bag, limit: Limit) -> Run uses nothing {
+pub fn run(program: [Move], mail: Mail, expected: [i32], limit: Limit) -> Run uses nothing {
   claim terminates
   claim never panics
   claim never allocates
   claim result.ticks <= limit
   claim if result.ending is :cut_off { result.ticks == limit }
-  claim is_true_report(result, program, bag, limit)
+  claim is_true_report(result, program, Bag { mail, expected }, limit)
 
-  run_ticks(program, bag.mail, bag.expected, limit, (_, _, _) => {})
+  run_ticks(program, mail, expected, limit, (_, _, _) => {})
 }
 
-// Like `run`, but shows `watch` each tick's number and delivery, and the clerks on that tick.
+// Like `run`, but shows `watch` each tick's number and delivery, and the clerks on that tick. The
+// bag may be open, with no `answer`. Just then, the letters that were posted are kept and returned.
 pub inline fn run_watched<E>(
   program: [Move],
-  bag: Bag,
-  limit: Limit,
-  watch: fn(Int, Delivery, Clerks) fails E,
-) -> Run fails E {
-  claim if succeeds { is_true_report(result, program, bag, limit) }
-
-  run_ticks(program, bag.mail, bag.expected, limit, watch)
-}
-
-// Like `run_watched`, for a bag whose answer isn't known. Returns the bag too, with the letters
-// that were posted as its answer.
-pub inline fn run_open<E>(
-  program: [Move],
   mail: Mail,
+  answer: [i32]?,
   limit: Limit,
   watch: fn(Int, Delivery, Clerks) fails E,
-) -> (Run, Bag) fails E {
+) -> (Run, List<i32>) fails E {
   claim if succeeds {
-    is_true_open_report(result.0, result.1, program, mail, limit)
+    is_true_outcome(result.0, result.1, program, mail, answer, limit)
   }
 
   var kept = List<i32>()
-  report = run_ticks(program, mail, none, limit, (tick, sent, clerks) => {
-    invariant kept == rules.posted(history(program, mail, tick - 1))
+  report = run_ticks(program, mail, answer, limit, (tick, sent, clerks) => {
+    invariant if answer is none { kept == rules.posted(history(program, mail, tick - 1)) }
 
     watch(tick, sent, clerks)
-    if sent.move.to == :outbox and kept.size < max_letters { kept.push(sent.capsule) }
+    if sent.move.to == :outbox and answer is none and kept.size < max_letters {
+      kept.push(sent.capsule)
+    }
   })
 
-  (report, Bag { mail, expected: kept })
+  (report, kept)
 }
 
 // Every run goes through this loop. An open bag has no `answer`, and takes any letters that fit.
@@ -192,6 +183,22 @@ pub spec fn is_true_open_report(
       found.expected.size <= 10_000
         and found.expected == rules.posted(history(program, mail, report.ticks))
     }
+}
+
+// The report is true of either kind of bag, and an open one's answer is `kept`.
+pub spec fn is_true_outcome(
+  report: Run,
+  kept: [i32],
+  program: [Move],
+  mail: Mail,
+  answer: [i32]?,
+  limit: Int,
+) -> Bool {
+  if answer is some(expected) {
+    is_true_report(report, program, Bag { mail, expected }, limit)
+  } else {
+    is_true_open_report(report, Bag { mail, expected: kept }, program, mail, limit)
+  }
 }
 
 // Left to itself for this long, the program posts exactly the right letters and rings the bell.

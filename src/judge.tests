@@ -8,7 +8,7 @@ const ring = Move { from: :number, to: :bell }
 const idle = Move { from: :number, to: :bin }
 
 fn outcome(program: [Move], mail: Mail, expected: [i32], limit: Limit = 1000) -> Text {
-  "{run(program, Bag { mail, expected }, limit)}"
+  "{run(program, mail, expected, limit)}"
 }
 
 test "a bag is delivered only by exactly the right letters, and then the bell" {
@@ -45,9 +45,10 @@ test "an open bag takes 10,000 letters, and no more" {
   )
 
   mail = List.filled_by(size, at => i32(at))
-  (report, bag) = run_open(List.filled(size, forward) + [ring], mail, 20_000, (_, _, _) => {})
+  program = List.filled(size, forward) + [ring]
+  (report, kept) = run_watched(program, mail, none, 20_000, (_, _, _) => {})
   expect "{report}" == expected
-  expect bag == Bag { mail, expected: mail[..10_000] }
+  expect kept == mail[..10_000]
 }
 
 // Purely random moves would fault within a few ticks. So most jumps and pigeonholes here are in
@@ -87,10 +88,10 @@ fn read_step(line: Str, program: [Move]) -> model.Step {
 fn compare_with_model(program: [Move], mail: Mail) -> model.History {
   limit = 200
   history = model.run(moves.encode(program), mail, limit)
-  bag = Bag { mail, expected: history.posted.map(letter => i32(letter)) }
+  answer = history.posted.map(letter => i32(letter))
 
   var steps = List<model.Step>()
-  watched = run_watched(program, bag, limit, (tick, sent, clerks) => {
+  (watched, _) = run_watched(program, mail, answer, limit, (tick, sent, clerks) => {
     steps.push(read_step(tracing.line(tick, sent, clerks), program))
   })
 
@@ -107,15 +108,15 @@ fn compare_with_model(program: [Move], mail: Mail) -> model.History {
   }
 
   // A second run is the same, though nobody is watching it.
-  expect run(program, bag, limit) == watched
+  expect run(program, mail, answer, limit) == watched
 
   // So is one that isn't told the answer, and finds it.
   var open_steps = List<model.Step>()
-  found = run_open(program, mail, limit, (tick, sent, clerks) => {
+  found = run_watched(program, mail, none, limit, (tick, sent, clerks) => {
     open_steps.push(read_step(tracing.line(tick, sent, clerks), program))
   })
 
-  expect found == (watched, bag) and open_steps == steps
+  expect found == (watched, answer) and open_steps == steps
   history
 }
 

@@ -203,7 +203,7 @@ fn set(sheet_file: cli.FileOrDash, file: cli.FileOrDash, options: SetOptions) ->
   }
 
   // At a terminal, all of a bag's lines are written before the next bag begins.
-  claim before session.set_bag(_, _, _, _, _) {
+  claim before tracing.run(_, _, _, _, _, _) {
     Terminal.is_terminal(:error) returned false
       or after session.print_run(_, _, _) returned _ { flush_report returned _ }
   }

@@ -1,9 +1,7 @@
 // Takes a program through a challenge's bags, and reports on each one and on the whole.
 import ./challenges { ExpressTime }
-import ./clerks { Clerks }
 import ./judge { Bag, Ending, Limit, Run }
 import ./moves { Move, Program, Refusal }
-import ./office { Delivery }
 import ./rules
 import ./sheets { Draft, DraftBag, Sheet }
 import ./tracing { Trace }
@@ -58,7 +56,7 @@ fn judge_bags<E>(program: Program, plan: Plan, print: fn([u8]) fails E) -> Score
     invariant delivers_all(program, plan.bags[..index], plan.limit)
     invariant ticks == total_ticks(program, plan.bags[..index], plan.limit)
 
-    run = judge_bag(program, bag, plan.limit, plan.trace, print)
+    (run, _) = tracing.run(program, bag.mail, bag.expected, plan.limit, plan.trace, print)
     proof judge.only_the_right_letters_are_delivered(run, program, bag, plan.limit)
     ticks += run.ticks
     print_run(index, run, print)
@@ -67,43 +65,6 @@ fn judge_bags<E>(program: Program, plan: Plan, print: fn([u8]) fails E) -> Score
 
   express = plan.express else return Score { verdict: :solved, ticks }
   Score { verdict: rank(ticks, express), ticks }
-}
-
-fn judge_bag<E>(
-  program: Program,
-  bag: Bag,
-  limit: Limit,
-  trace: Trace,
-  print: fn([u8]) fails E,
-) -> Run fails E {
-  claim if succeeds { judge.is_true_report(result, program, bag, limit) }
-
-  // A trace changes nothing.
-  claim if succeeds and judge.run(program, bag, limit) returns untraced { result == untraced } by {
-    judge.only_one_report_is_true(result, judge.run(program, bag, limit), program, bag, limit)
-  }
-
-  // A proof would need an invariant in the closure below, and one there can't count calls.
-  tested claim if succeeds {
-    has_shown(trace, rules.history(program, bag.mail, result.ticks).size)
-  }
-
-  claim before tracing.line(tick, sent, clerks) {
-    is_true_line(tick, sent, clerks, program, bag.mail)
-  }
-
-  // For a tail, the bag is run once unseen, to find where it ends. Keeping the latest lines instead
-  // would take memory that grows with the run, up to a count that has no limit.
-  hidden = match trace {
-    :off => return judge.run(program, bag, limit)
-    :full => 0
-    :tail(count) => tracing.lines_before_tail(judge.run(program, bag, limit), count)
-  }
-
-  print(tracing.heading)
-  judge.run_watched(program, bag, limit, (tick, sent, clerks) => {
-    if tick > hidden { print(tracing.line(tick, sent, clerks)) }
-  })
 }
 
 // The next piece of a report, or word that all of a bag's lines have been given.
@@ -172,7 +133,19 @@ fn set_bags<E>(
     invariant are_filled_in(bags, draft.bags[..index])
     invariant ticks == total_ticks(program, bags, draft.limit) and ticks >= index
 
-    (run, bag) = set_bag(program, given, draft.limit, trace, piece => report(:text(piece)))
+    (run, kept) = tracing.run(
+      program,
+      given.mail,
+      given.answer,
+      draft.limit,
+      trace,
+      piece => report(:text(piece)),
+    )
+    bag = Bag { mail: given.mail, expected: given.answer else kept }
+    proof if given.answer is none {
+      judge.any_letters_fill_an_open_bag(run, bag, program, given.mail, draft.limit)
+    }
+
     proof judge.only_the_right_letters_are_delivered(run, program, bag, draft.limit)
     ticks += run.ticks
     bags.push(bag)
@@ -182,63 +155,6 @@ fn set_bags<E>(
   }
 
   (Score { verdict: :solved, ticks }, bags)
-}
-
-fn set_bag<E>(
-  program: Program,
-  given: DraftBag,
-  limit: Limit,
-  trace: Trace,
-  print: fn([u8]) fails E,
-) -> (Run, Bag) fails E {
-  claim if succeeds {
-    (run, bag) = result
-    match given {
-      :answered(same) => bag == same and judge.is_true_report(run, program, bag, limit)
-      :open(mail) => judge.is_true_open_report(run, bag, program, mail, limit)
-    }
-  }
-
-  claim if succeeds {
-    (result.0.ending is :delivered) == finishes(program, given, limit)
-  } by {
-    match given {
-      :answered(bag) => judge.only_the_right_letters_are_delivered(result.0, program, bag, limit)
-      :open(mail) => judge.any_letters_fill_an_open_bag(result.0, result.1, program, mail, limit)
-    }
-  }
-
-  spec letters = match given {
-    :answered(bag) => bag.mail
-    :open(mail) => mail
-  }
-
-  tested claim if succeeds {
-    has_shown(trace, rules.history(program, letters, result.0.ticks).size)
-  }
-
-  claim before tracing.line(tick, sent, clerks) {
-    is_true_line(tick, sent, clerks, program, letters)
-  }
-
-  match given {
-    :answered(bag) => (judge_bag(program, bag, limit, trace, print), bag)
-    :open(mail) => {
-      hidden = match trace {
-        :off => return judge.run_open(program, mail, limit, (_, _, _) => {})
-        :full => 0
-        :tail(count) => {
-          (unseen, _) = judge.run_open(program, mail, limit, (_, _, _) => {})
-          tracing.lines_before_tail(unseen, count)
-        }
-      }
-
-      print(tracing.heading)
-      judge.run_open(program, mail, limit, (tick, sent, clerks) => {
-        if tick > hidden { print(tracing.line(tick, sent, clerks)) }
-      })
-    }
-  }
 }
 
 fn print_refusal<E>(refusal: Refusal, print: fn([u8]) fails E) fails E {
@@ -285,38 +201,9 @@ spec fn is_true_score(score: Score, program: [Move], plan: Plan) -> Bool {
   }
 }
 
-// Of a full trace with this many lines, just the part that was asked for has been made.
-spec fn has_shown(trace: Trace, lines: Int) -> Bool {
-  shown = match trace {
-    :off => 0
-    :full => lines
-    :tail(count) => min(count, lines)
-  }
-
-  tracing.line.calls.size == shown
-    and every tracing.line(tick, _, _) returned _ { lines - shown < tick <= lines }
-}
-
-// A line is made from its own tick's move and answers, and follows only those of earlier ticks.
-spec fn is_true_line(
-  tick: Int,
-  sent: Delivery,
-  clerks: Clerks,
-  program: [Move],
-  mail: [i32],
-) -> Bool {
-  made = rules.history(program, mail, tick)
-  made.size == tick
-    and made.last() == sent
-    and office.clerks_follow(clerks, made)
-    and every tracing.line(earlier, _, _) returned _ { earlier < tick }
-}
-
 spec fn finishes(program: [Move], given: DraftBag, limit: Int) -> Bool {
-  match given {
-    :answered(bag) => judge.delivers(program, bag, limit)
-    :open(mail) => judge.fills(program, mail, limit)
-  }
+  expected = given.answer else return judge.fills(program, given.mail, limit)
+  judge.delivers(program, Bag { mail: given.mail, expected }, limit)
 }
 
 spec fn finishes_all(program: [Move], bags: [DraftBag], limit: Int) -> Bool {
@@ -326,9 +213,9 @@ spec fn finishes_all(program: [Move], bags: [DraftBag], limit: Int) -> Bool {
 // These are the draft's bags, in order, and only the open ones have been given answers.
 spec fn are_filled_in(bags: [Bag], given: [DraftBag]) -> Bool {
   bags.size == given.size and every at in 0..bags.size {
-    match given[at] {
-      :answered(bag) => bags[at] == bag
-      :open(mail) => bags[at].mail == mail and bags[at].expected.size <= 10_000
+    bags[at].mail == given[at].mail and match given[at].answer {
+      some(answer) => bags[at].expected == answer
+      none => bags[at].expected.size <= 10_000
     }
   }
 }
@@ -369,7 +256,9 @@ pub proof fn setting_again_changes_nothing(
   require copied.task == sheet.task,
     copied.limit == sheet.limit,
     copied.bags.size == sheet.bags.size
-  require every at, bag in sheet.bags { copied.bags[at] == :answered(bag) }
+  require every at, bag in sheet.bags {
+    copied.bags[at] == DraftBag { mail: bag.mail, answer: bag.expected }
+  }
 
   claim finishes_all(program, copied.bags, copied.limit)
   claim if is_set_by(again, copied, program) { again == sheet }

@@ -44,7 +44,7 @@ test "a sheet is set as the model says, earns express from its program, and is s
   }
 
   var report = List<u8>()
-  draft = Draft { task: "t", limit, express: 1, bags: all_mail.map(mail => DraftBag.open(mail)) }
+  draft = Draft { task: "t", limit, express: 1, bags: all_mail.map(mail => DraftBag { mail }) }
   (verdict, finished) = set(bytes, draft, :off, progress => report.extend(text_of(progress)))
   expect (verdict, report) == reported(bytes, expected, none)
   expect finished == if runs.all(run => run.stop == :bell) { some(expected) } else { none }
@@ -64,7 +64,8 @@ test "a sheet is set as the model says, earns express from its program, and is s
 // Sets the bags with their answers and without, and plays them.
 fn compare_tail_with_full(bytes: [u8], bags: [Bag], limit: Limit, count: tracing.LineCount) {
   var full = "", tail = ""
-  for given in [bags.map(bag => DraftBag.answered(bag)), bags.map(bag => DraftBag.open(bag.mail))] {
+  answered = bags.map(bag => DraftBag { mail: bag.mail, answer: bag.expected })
+  for given in [answered, bags.map(bag => DraftBag { mail: bag.mail })] {
     draft = Draft { task: "t", limit, express: none, bags: given }
     untraced = set(bytes, draft, :off, _ => {})
     expect set(bytes, draft, :full, progress => full.add(text_of(progress))) == untraced
@@ -100,7 +101,7 @@ test "a tail of any length is right for each way that a bag can end" {
 
   program = listing.parse("inbox -> add.go\nwait\n{ending}")
   (bag, limit) = (Bag { mail: [7], expected: [7] }, 10)
-  expect "{judge.run(program, bag, limit)}".contains(report)
+  expect "{judge.run(program, bag.mail, bag.expected, limit)}".contains(report)
   for count in 1..=limit + 1 {
     compare_tail_with_full(moves.encode(program), [bag, bag], limit, count)
   }

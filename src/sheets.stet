@@ -25,7 +25,9 @@ pub data Form<B> { task: Task, limit: Limit, express: ExpressTime?, bags: List<B
 // Every bag on a Sheet has its answer, so it can be played. A Draft has to be set first.
 pub type Sheet = Form<Bag>
 pub type Draft = Form<DraftBag>
-pub type DraftBag = answered(Bag) | open(Mail)
+
+// A bag that has no answer yet is open.
+pub data DraftBag { mail: Mail, answer: List<i32>? = none }
 
 pub fn of(challenge: Challenge) -> Sheet {
   Sheet {
@@ -147,13 +149,13 @@ fn parse_limit(value: Str) -> Limit? { Limit.of(try value.to_int()) }
 fn parse_express_time(value: Str) -> ExpressTime? { ExpressTime.of(try value.to_int()) }
 
 fn parse_bag(value: Str) -> DraftBag fails Problem {
-  (left, some(right)) = value.cut_text("=>") else return :open(parse_side(value))
-  :answered(Bag { mail: parse_side(left), expected: parse_side(right) })
+  (left, some(right)) = value.cut_text("=>") else return DraftBag { mail: parse_side(value) }
+  DraftBag { mail: parse_side(left), answer: parse_side(right) }
 }
 
 fn parse_answered_bag(value: Str) -> Bag fails Problem {
-  :answered(bag) = parse_bag(value) else fail :open_bag
-  bag
+  DraftBag { mail, answer } = parse_bag(value)
+  Bag { mail, expected: answer else fail :open_bag }
 }
 
 fn parse_side(text: Str) -> Mail fails Problem {

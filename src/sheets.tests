@@ -95,10 +95,10 @@ test "each side of a bag has up to 10,000 numbers" {
 
 test "a draft may have open bags, which differ from those with empty answers" {
   expect parse_draft("task: t\nbag: 1 2\nbag: 1 2 =>\nbag:\nbag: =>").bags == [
-    :open([1, 2]),
-    :answered(Bag { mail: [1, 2], expected: [] }),
-    :open([]),
-    :answered(Bag { mail: [], expected: [] }),
+    DraftBag { mail: [1, 2], answer: none },
+    DraftBag { mail: [1, 2], answer: some([]) },
+    DraftBag { mail: [], answer: none },
+    DraftBag { mail: [], answer: some([]) },
   ]
 
   expect parse_draft("bag: 1\nlimit: 0") fails :bad_line(2, :not_ticks(_))
@@ -117,7 +117,7 @@ test "a sheet reads back as it was written" (sheet: Sheet) {
   bytes = written(Sheet { ..sheet, task })
   expect parse(bytes) == Sheet { ..sheet, task }
 
-  bags = sheet.bags.map(bag => DraftBag.answered(bag))
+  bags = sheet.bags.map(bag => DraftBag { mail: bag.mail, answer: bag.expected })
   expect parse_draft(bytes) == Draft { task, limit: sheet.limit, express: sheet.express, bags }
 }
 

@@ -1,6 +1,6 @@
-// A run's trace, which has a line for each tick.
+// Runs a bag with as much of its trace as was asked for. A trace has a line for each tick.
 import ./clerks { Clerk, Clerks }
-import ./judge { Bag, Run }
+import ./judge { Bag, Limit, Mail, Run }
 import ./moves { Move }
 import ./office { Delivery }
 import ./rules
@@ -10,27 +10,85 @@ pub type LineCount = Int where it >= 1
 // How much of each bag's trace is shown.
 pub type Trace = off | full | tail(LineCount)
 
-pub const heading = " tick  move  tube                        capsule  just landed\n"
+const heading = " tick  move  tube                        capsule  just landed\n"
+
+// Returns what `judge.run_watched` does.
+pub fn run<E>(
+  program: [Move],
+  mail: Mail,
+  answer: [i32]?,
+  limit: Limit,
+  trace: Trace,
+  print: fn([u8]) fails E,
+) -> (Run, List<i32>) fails E {
+  claim if succeeds {
+    judge.is_true_outcome(result.0, result.1, program, mail, answer, limit)
+  }
+
+  // A trace changes nothing.
+  claim if succeeds
+      and answer is some(expected)
+      and judge.run(program, mail, expected, limit) returns untraced {
+    result.0 == untraced
+  } by {
+    if answer is some(expected) {
+      bag = Bag { mail, expected }
+      judge.only_one_report_is_true(
+        result.0,
+        judge.run(program, mail, expected, limit),
+        program,
+        bag,
+        limit,
+      )
+    }
+  }
+
+  // A proof would need an invariant in the closure below, and one there can't count calls.
+  tested claim if succeeds {
+    has_shown(trace, rules.history(program, mail, result.0.ticks).size)
+  }
+
+  claim before line(tick, sent, clerks) { is_true_line(tick, sent, clerks, program, mail) }
+
+  // For a tail, the bag is run once unseen, to find where it ends. Keeping the latest lines instead
+  // would take memory that grows with the run, up to a count that has no limit.
+  hidden = match trace {
+    :off => return run_unseen(program, mail, answer, limit)
+    :full => 0
+    :tail(count) => lines_before_tail(run_unseen(program, mail, answer, limit).0, count)
+  }
+
+  print(heading)
+  judge.run_watched(program, mail, answer, limit, (tick, sent, clerks) => {
+    if tick > hidden { print(line(tick, sent, clerks)) }
+  })
+}
+
+// A bag with an answer goes to `judge.run`, which is proved to end and to allocate nothing.
+fn run_unseen(program: [Move], mail: Mail, answer: [i32]?, limit: Limit) -> (Run, List<i32>) {
+  expected = answer else return judge.run_watched(program, mail, none, limit, (_, _, _) => {})
+  (judge.run(program, mail, expected, limit), [])
+}
 
 // How many lines of this run's trace come before its last `count`.
-pub fn lines_before_tail(run: Run, count: LineCount) -> Int {
+fn lines_before_tail(report: Run, count: LineCount) -> Int {
   // A tick that faults has no line.
-  lines = if run.ending is :fault(_) { run.ticks - 1 } else { run.ticks }
+  lines = if report.ending is :fault(_) { report.ticks - 1 } else { report.ticks }
   max(lines - count, 0)
 }
 
 // However a run ends, what's left is `count` of the moves that it made, or else all of them.
 pub proof fn a_tail_is_as_long_as_asked(
-  run: Run,
+  report: Run,
   count: LineCount,
   program: [Move],
   bag: Bag,
   limit: Int,
 ) {
-  require judge.is_true_report(run, program, bag, limit)
+  require judge.is_true_report(report, program, bag, limit)
 
-  spec made = rules.history(program, bag.mail, run.ticks)
-  claim made.size - lines_before_tail(run, count) == min(count, made.size)
+  spec made = rules.history(program, bag.mail, report.ticks)
+  claim made.size - lines_before_tail(report, count) == min(count, made.size)
 }
 
 // The answers at the end of the line landed in time for the move on it.
@@ -52,4 +110,30 @@ table answer_name(clerk: Clerk) -> Str {
   :fetcher    => "fetch.out"
   :multiplier => "mul.out"
   :dispatcher => "jump"
+}
+
+// Of a full trace with this many lines, just the part that was asked for has been made.
+spec fn has_shown(trace: Trace, lines: Int) -> Bool {
+  shown = match trace {
+    :off => 0
+    :full => lines
+    :tail(count) => min(count, lines)
+  }
+
+  line.calls.size == shown and every line(tick, _, _) returned _ { lines - shown < tick <= lines }
+}
+
+// A line is made from its own tick's move and answers, and follows only those of earlier ticks.
+spec fn is_true_line(
+  tick: Int,
+  sent: Delivery,
+  clerks: Clerks,
+  program: [Move],
+  mail: [i32],
+) -> Bool {
+  made = rules.history(program, mail, tick)
+  made.size == tick
+    and made.last() == sent
+    and office.clerks_follow(clerks, made)
+    and every line(earlier, _, _) returned _ { earlier < tick }
 }
