@@ -1,16 +1,18 @@
-// The command line. Only this file reads or writes anything.
+// The command line. Only this file and stderr.stet read or write anything.
 import cli
 import io
 import system
-import unix { Stderr, Terminal }
+import unix { Terminal }
 import ./challenges { Challenge }
 import ./handbook
 import ./judge { Limit, Mail }
 import ./listing
 import ./moves
 import ./office
+import ./reports
 import ./session { Plan, Verdict }
 import ./sheets { Sheet }
+import ./stderr
 import ./tracing { LineCount, Trace }
 
 // The Pneumatic Post Office, a puzzle whose programs only send capsules between desks.
@@ -58,7 +60,6 @@ claim before moves.encode(program) { program.size >= 1 }
 
 const trouble = u8(2)
 const closed_pipe = u8(141)
-const trace_buffer_size = 8192
 
 fn read(file: cli.FileOrDash) -> List<u8> { io.reader_or_stdin(file.path()).read_all() }
 
@@ -139,7 +140,12 @@ fn run(challenge: Challenge, file: cli.FileOrDash, options: RunOptions) -> u8 {
 
 fn show_report(bytes: [u8], plan: Plan) -> u8 {
   var exit_code = trouble
-  io.with_stdout(print => { exit_code = session.play(bytes, plan, print).exit_code })
+  io.with_stdout(print => {
+    // Standard output has its own buffer, so the end of a bag needs nothing done.
+    verdict = session.play(bytes, plan, piece => if piece is :text(text) { print(text) })
+    exit_code = verdict.exit_code
+  })
+
   exit_code
 }
 
@@ -205,32 +211,15 @@ fn set(sheet_file: cli.FileOrDash, file: cli.FileOrDash, options: SetOptions) ->
   // At a terminal, all of a bag's lines are written before the next bag begins.
   claim before tracing.run(_, _, _, _, _, _) {
     Terminal.is_terminal(:error) returned false
-      or after session.print_run(_, _, _) returned _ { flush_report returned _ }
+      or after reports.print_run(_, _, _) returned _ { stderr.Buffer.flush returned _ }
   }
 
   draft = sheets.parse_draft(read(sheet_file))
   trace = choose_trace(options.trace, options.last)
-
-  // Standard error has no buffer of its own, and a write for each tick would slow a trace down.
-  var unwritten = List<u8>()
-  shows_each_bag = trace is :off or Terminal.is_terminal(:error)
-  (verdict, finished) = session.set(read(file), draft, trace, progress => match progress {
-    :text(piece) => {
-      unwritten.extend(piece)
-      if unwritten.size >= trace_buffer_size { flush_report(edit unwritten) }
-    }
-    :end_of_bag => if shows_each_bag { flush_report(edit unwritten) }
-  })
-
-  flush_report(edit unwritten)
+  bytes = read(file)
+  (verdict, finished) =
+    stderr.with_report(trace, report => session.set(bytes, draft, trace, report))
   if finished is some(sheet) { show_sheet(sheet) } else { verdict.exit_code }
-}
-
-type LostReport { reason: system.FsError }
-
-fn flush_report(edit bytes: List<u8>) fails LostReport {
-  if Stderr.write(bytes) is :failed(reason) { fail LostReport { reason } }
-  bytes.clear()
 }
 
 fn main() -> u8 {
@@ -251,7 +240,7 @@ fn main() -> u8 {
   } catch e {
     match e {
       sheets.Mistake(mistake) => io.report(trouble, "post: {system.unquoted_line("{mistake}")}")
-      LostReport(lost) => if lost.reason is :closed { closed_pipe } else { trouble }
+      stderr.LostReport(lost) => if lost.reason is :closed { closed_pipe } else { trouble }
       io.Error(reason) => io.report(trouble, "post: {reason}")
     }
   }

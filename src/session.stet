@@ -1,7 +1,8 @@
 // Takes a program through a challenge's bags, and reports on each one and on the whole.
 import ./challenges { ExpressTime }
 import ./judge { Bag, Ending, Limit, Run }
-import ./moves { Move, Program, Refusal }
+import ./moves { Move, Program }
+import ./reports { Piece, print_refusal, print_run, print_score }
 import ./rules
 import ./sheets { Draft, DraftBag, Sheet }
 import ./tracing { Trace }
@@ -19,11 +20,10 @@ pub table Verdict | word: Str | exit_code: u8 {
 pub data Plan { bags: List<Bag>, express: ExpressTime?, limit: Limit, trace: Trace }
 
 // The last line of a report. `ticks` is the total for the bags that were run.
-data Score { verdict: Verdict, ticks: Int }
+pub data Score { verdict: Verdict, ticks: Int }
 
-// Stops at the first bag that isn't delivered. `print` is given the report as it's made, so that a
-// long trace takes no memory.
-pub fn play<E>(bytes: [u8], plan: Plan, print: fn([u8]) fails E) -> Verdict fails E uses nothing {
+// Stops at the first bag that isn't delivered.
+pub fn play<E>(bytes: [u8], plan: Plan, report: fn(Piece) fails E) -> Verdict fails E uses nothing {
   // Only bytes that aren't a program are refused, and none of them is run.
   claim if succeeds { (result == :refused) == (moves.decode(bytes) fails _) }
   claim before judge.run_ticks(program, _, _, _, _) { program == moves.decode(bytes) }
@@ -39,16 +39,16 @@ pub fn play<E>(bytes: [u8], plan: Plan, print: fn([u8]) fails E) -> Verdict fail
   }
 
   program = moves.decode(bytes) catch refusal {
-    print_refusal(refusal, print)
+    print_refusal(refusal, report)
     return :refused
   }
 
-  score = judge_bags(program, plan, print)
-  print_score(score, plan.express, print)
+  score = judge_bags(program, plan, report)
+  print_score(score, plan.express, report)
   score.verdict
 }
 
-fn judge_bags<E>(program: Program, plan: Plan, print: fn([u8]) fails E) -> Score fails E {
+fn judge_bags<E>(program: Program, plan: Plan, report: fn(Piece) fails E) -> Score fails E {
   claim if succeeds { is_true_score(result, program, plan) }
 
   var ticks = 0
@@ -56,10 +56,11 @@ fn judge_bags<E>(program: Program, plan: Plan, print: fn([u8]) fails E) -> Score
     invariant delivers_all(program, plan.bags[..index], plan.limit)
     invariant ticks == total_ticks(program, plan.bags[..index], plan.limit)
 
-    (run, _) = tracing.run(program, bag.mail, bag.expected, plan.limit, plan.trace, print)
+    (run, _) = tracing.run(program, bag.mail, bag.expected, plan.limit, plan.trace, report)
     proof judge.only_the_right_letters_are_delivered(run, program, bag, plan.limit)
     ticks += run.ticks
-    print_run(index, run, print)
+    print_run(index, run, report)
+    report(:end_of_bag)
     if failure(run.ending) is some(verdict) { return Score { verdict, ticks } }
   }
 
@@ -67,16 +68,13 @@ fn judge_bags<E>(program: Program, plan: Plan, print: fn([u8]) fails E) -> Score
   Score { verdict: rank(ticks, express), ticks }
 }
 
-// The next piece of a report, or word that all of a bag's lines have been given.
-pub type Progress = text([u8]) | end_of_bag
-
 // Reports as `play` does when there's no express time. Returns the finished sheet too, if every bag
 // was delivered.
 pub fn set<E>(
   bytes: [u8],
   draft: Draft,
   trace: Trace,
-  report: fn(Progress) fails E,
+  report: fn(Piece) fails E,
 ) -> (Verdict, Sheet?) fails E uses nothing {
   // Only bytes that aren't a program are refused, and none of them is run.
   claim if succeeds { (result.0 == :refused) == (moves.decode(bytes) fails _) }
@@ -102,12 +100,12 @@ pub fn set<E>(
   }
 
   program = moves.decode(bytes) catch refusal {
-    print_refusal(refusal, piece => report(:text(piece)))
+    print_refusal(refusal, report)
     return (:refused, none)
   }
 
   (score, bags) = set_bags(program, draft, trace, report)
-  print_score(score, none, piece => report(:text(piece)))
+  print_score(score, none, report)
   if score.verdict != :solved { return (score.verdict, none) }
   (:solved, Sheet { task: draft.task, limit: draft.limit, express: ExpressTime(score.ticks), bags })
 }
@@ -117,7 +115,7 @@ fn set_bags<E>(
   program: Program,
   draft: Draft,
   trace: Trace,
-  report: fn(Progress) fails E,
+  report: fn(Piece) fails E,
 ) -> (Score, List<Bag>) fails E {
   claim if succeeds {
     (score, bags) = result
@@ -133,14 +131,7 @@ fn set_bags<E>(
     invariant are_filled_in(bags, draft.bags[..index])
     invariant ticks == total_ticks(program, bags, draft.limit) and ticks >= index
 
-    (run, kept) = tracing.run(
-      program,
-      given.mail,
-      given.answer,
-      draft.limit,
-      trace,
-      piece => report(:text(piece)),
-    )
+    (run, kept) = tracing.run(program, given.mail, given.answer, draft.limit, trace, report)
     bag = Bag { mail: given.mail, expected: given.answer else kept }
     proof if given.answer is none {
       judge.any_letters_fill_an_open_bag(run, bag, program, given.mail, draft.limit)
@@ -149,29 +140,12 @@ fn set_bags<E>(
     proof judge.only_the_right_letters_are_delivered(run, program, bag, draft.limit)
     ticks += run.ticks
     bags.push(bag)
-    print_run(index, run, piece => report(:text(piece)))
+    print_run(index, run, report)
     report(:end_of_bag)
     if failure(run.ending) is some(verdict) { return (Score { verdict, ticks }, bags) }
   }
 
   (Score { verdict: :solved, ticks }, bags)
-}
-
-fn print_refusal<E>(refusal: Refusal, print: fn([u8]) fails E) fails E {
-  print("{Verdict.refused.word}: {refusal}\n")
-}
-
-fn print_run<E>(index: Size, run: Run, print: fn([u8]) fails E) fails E {
-  print("bag {index + 1}: {run}\n")
-}
-
-fn print_score<E>(score: Score, express: ExpressTime?, print: fn([u8]) fails E) fails E {
-  line = "{score.verdict.word}: {judge.ticks_text(score.ticks)}"
-  if score.verdict is :solved | :express and express is some(time) {
-    print("{line} (the express time is {time.with_commas()})\n")
-  } else {
-    print("{line}\n")
-  }
 }
 
 pub spec fn delivers_all(program: [Move], bags: [Bag], limit: Int) -> Bool {

@@ -18,12 +18,12 @@ fn assembled(steps: [Step]) -> List<u8> {
 fn reported(bytes: [u8], sheet: Sheet, express: ExpressTime?) -> (Verdict, List<u8>) {
   var report = List<u8>()
   plan = Plan { bags: sheet.bags, express, limit: sheet.limit, trace: :off }
-  verdict = play(bytes, plan, piece => report.extend(piece))
+  verdict = play(bytes, plan, piece => report.extend(text_of(piece)))
   (verdict, report)
 }
 
-fn text_of(progress: Progress) -> Text {
-  if progress is :text(piece) { piece.utf8_lossy() } else { "" }
+fn text_of(piece: Piece) -> Text {
+  if piece is :text(bytes) { bytes.utf8_lossy() } else { "" }
 }
 
 test "a sheet is set as the model says, earns express from its program, and is set the same again" (
@@ -45,7 +45,7 @@ test "a sheet is set as the model says, earns express from its program, and is s
 
   var report = List<u8>()
   draft = Draft { task: "t", limit, express: 1, bags: all_mail.map(mail => DraftBag { mail }) }
-  (verdict, finished) = set(bytes, draft, :off, progress => report.extend(text_of(progress)))
+  (verdict, finished) = set(bytes, draft, :off, piece => report.extend(text_of(piece)))
   expect (verdict, report) == reported(bytes, expected, none)
   expect finished == if runs.all(run => run.stop == :bell) { some(expected) } else { none }
 
@@ -68,13 +68,13 @@ fn compare_tail_with_full(bytes: [u8], bags: [Bag], limit: Limit, count: tracing
   for given in [answered, bags.map(bag => DraftBag { mail: bag.mail })] {
     draft = Draft { task: "t", limit, express: none, bags: given }
     untraced = set(bytes, draft, :off, _ => {})
-    expect set(bytes, draft, :full, progress => full.add(text_of(progress))) == untraced
-    expect set(bytes, draft, :tail(count), progress => tail.add(text_of(progress))) == untraced
+    expect set(bytes, draft, :full, piece => full.add(text_of(piece))) == untraced
+    expect set(bytes, draft, :tail(count), piece => tail.add(text_of(piece))) == untraced
   }
 
   plan = Plan { bags, express: 10, limit, trace: :full }
-  expect play(bytes, plan, piece => full.add(piece.utf8_lossy()))
-    == play(bytes, Plan { ..plan, trace: :tail(count) }, piece => tail.add(piece.utf8_lossy()))
+  expect play(bytes, plan, piece => full.add(text_of(piece)))
+    == play(bytes, Plan { ..plan, trace: :tail(count) }, piece => tail.add(text_of(piece)))
   expect tail == model.keep_last(full, count)
 }
 

@@ -3,6 +3,7 @@ import ./clerks { Clerk, Clerks }
 import ./judge { Bag, Limit, Mail, Run }
 import ./moves { Move }
 import ./office { Delivery }
+import ./reports { Piece }
 import ./rules
 
 pub type LineCount = Int where it >= 1
@@ -19,7 +20,7 @@ pub fn run<E>(
   answer: [i32]?,
   limit: Limit,
   trace: Trace,
-  print: fn([u8]) fails E,
+  report: fn(Piece) fails E,
 ) -> (Run, List<i32>) fails E {
   claim if succeeds {
     judge.is_true_outcome(result.0, result.1, program, mail, answer, limit)
@@ -58,9 +59,9 @@ pub fn run<E>(
     :tail(count) => lines_before_tail(run_unseen(program, mail, answer, limit).0, count)
   }
 
-  print(heading)
+  report(:text(heading))
   judge.run_watched(program, mail, answer, limit, (tick, sent, clerks) => {
-    if tick > hidden { print(line(tick, sent, clerks)) }
+    if tick > hidden { report(:text(line(tick, sent, clerks))) }
   })
 }
 
@@ -71,24 +72,24 @@ fn run_unseen(program: [Move], mail: Mail, answer: [i32]?, limit: Limit) -> (Run
 }
 
 // How many lines of this run's trace come before its last `count`.
-fn lines_before_tail(report: Run, count: LineCount) -> Int {
+fn lines_before_tail(ended: Run, count: LineCount) -> Int {
   // A tick that faults has no line.
-  lines = if report.ending is :fault(_) { report.ticks - 1 } else { report.ticks }
+  lines = if ended.ending is :fault(_) { ended.ticks - 1 } else { ended.ticks }
   max(lines - count, 0)
 }
 
 // However a run ends, what's left is `count` of the moves that it made, or else all of them.
 pub proof fn a_tail_is_as_long_as_asked(
-  report: Run,
+  ended: Run,
   count: LineCount,
   program: [Move],
   bag: Bag,
   limit: Int,
 ) {
-  require judge.is_true_report(report, program, bag, limit)
+  require judge.is_true_report(ended, program, bag, limit)
 
-  spec made = rules.history(program, bag.mail, report.ticks)
-  claim made.size - lines_before_tail(report, count) == min(count, made.size)
+  spec made = rules.history(program, bag.mail, ended.ticks)
+  claim made.size - lines_before_tail(ended, count) == min(count, made.size)
 }
 
 // The answers at the end of the line landed in time for the move on it.
