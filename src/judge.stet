@@ -244,6 +244,35 @@ pub proof fn any_letters_fill_an_open_bag(
   rules.history_only_grows(program, mail, report.ticks, limit)
 }
 
+// Left to itself for this long, the program gets through this bag, whichever kind it is.
+pub spec fn finishes(program: [Move], mail: Mail, answer: [i32]?, limit: Int) -> Bool {
+  expected = answer else return fills(program, mail, limit)
+  delivers(program, Bag { mail, expected }, limit)
+}
+
+// Either kind of bag is delivered just if the program finishes it, and then has its answer.
+pub proof fn only_the_finished_are_delivered(
+  report: Run,
+  kept: List<i32>,
+  program: [Move],
+  mail: Mail,
+  answer: [i32]?,
+  limit: Int,
+) {
+  require is_true_outcome(report, kept, program, mail, answer, limit)
+
+  spec bag = Bag { mail, expected: answer else kept }
+  claim (report.ending is :delivered) == finishes(program, mail, answer, limit)
+  claim if report.ending is :delivered {
+    delivers(program, bag, limit) and report.ticks == history(program, mail, limit).size
+  }
+
+  only_the_right_letters_are_delivered(report, program, bag, limit)
+  if answer is none {
+    any_letters_fill_an_open_bag(report, bag, program, mail, limit)
+  }
+}
+
 // A program that rings the bell or faults within the limit is never cut off. One that's still going
 // at the limit always is, unless it has posted a wrong letter.
 pub proof fn only_the_unfinished_are_cut_off(report: Run, program: [Move], bag: Bag, limit: Int) {

@@ -1,6 +1,6 @@
 // Takes a program through a challenge's bags, and reports on each one and on the whole.
 import ./challenges { ExpressTime }
-import ./judge { Bag, Ending, Limit, Run }
+import ./judge { Bag, Ending, Limit, Mail, Run }
 import ./moves { Move, Program }
 import ./reports { Piece, print_refusal, print_run, print_score }
 import ./rules
@@ -22,7 +22,6 @@ pub data Plan { bags: List<Bag>, express: ExpressTime?, limit: Limit, trace: Tra
 // The last line of a report. `ticks` is the total for the bags that were run.
 pub data Score { verdict: Verdict, ticks: Int }
 
-// Stops at the first bag that isn't delivered.
 pub fn play<E>(bytes: [u8], plan: Plan, report: fn(Piece) fails E) -> Verdict fails E uses nothing {
   // Only bytes that aren't a program are refused, and none of them is run.
   claim if succeeds { (result == :refused) == (moves.decode(bytes) fails _) }
@@ -33,7 +32,10 @@ pub fn play<E>(bytes: [u8], plan: Plan, report: fn(Piece) fails E) -> Verdict fa
   }
 
   // The player is shown the true score, and its verdict is the one that's returned.
-  claim before print_score(score, _, _) { is_true_score(score, moves.decode(bytes), plan) }
+  claim before print_score(score, _, _) {
+    is_true_score(score, moves.decode(bytes), plan.bags, plan.limit, plan.express)
+  }
+
   claim if succeeds and result != :refused {
     last print_score(score, _, _) returned _ and score.verdict == result
   }
@@ -43,29 +45,9 @@ pub fn play<E>(bytes: [u8], plan: Plan, report: fn(Piece) fails E) -> Verdict fa
     return :refused
   }
 
-  score = judge_bags(program, plan, report)
+  score = judge_bags(program, plan.bags, plan.limit, plan.express, plan.trace, report, (_, _) => {})
   print_score(score, plan.express, report)
   score.verdict
-}
-
-fn judge_bags<E>(program: Program, plan: Plan, report: fn(Piece) fails E) -> Score fails E {
-  claim if succeeds { is_true_score(result, program, plan) }
-
-  var ticks = 0
-  for index, bag in plan.bags {
-    invariant delivers_all(program, plan.bags[..index], plan.limit)
-    invariant ticks == total_ticks(program, plan.bags[..index], plan.limit)
-
-    (run, _) = tracing.run(program, bag.mail, bag.expected, plan.limit, plan.trace, report)
-    proof judge.only_the_right_letters_are_delivered(run, program, bag, plan.limit)
-    ticks += run.ticks
-    print_run(index, run, report)
-    report(:end_of_bag)
-    if failure(run.ending) is some(verdict) { return Score { verdict, ticks } }
-  }
-
-  express = plan.express else return Score { verdict: :solved, ticks }
-  Score { verdict: rank(ticks, express), ticks }
 }
 
 // Reports as `play` does when there's no express time. Returns the finished sheet too, if every bag
@@ -92,7 +74,7 @@ pub fn set<E>(
 
   // The setter is shown the score of the bags that were run, and its verdict is returned.
   claim before print_score(score, express, _) {
-    express is none and last set_bags(_, _, _, _) returned found and score == found.0
+    express is none and is_true_score(score, moves.decode(bytes), draft.bags, draft.limit, none)
   }
 
   claim if succeeds and result.0 != :refused {
@@ -104,48 +86,68 @@ pub fn set<E>(
     return (:refused, none)
   }
 
-  (score, bags) = set_bags(program, draft, trace, report)
+  var bags = List<Bag>()
+  score = judge_bags(program, draft.bags, draft.limit, none, trace, report, (given, kept) => {
+    bags.push(Bag { mail: given.mail, expected: given.answer else kept })
+  })
+
   print_score(score, none, report)
   if score.verdict != :solved { return (score.verdict, none) }
   (:solved, Sheet { task: draft.task, limit: draft.limit, express: ExpressTime(score.ticks), bags })
 }
 
-// Returns the bags that were run, each with its answer.
-fn set_bags<E>(
+// What it takes to judge a bag, whether it's a sheet's or a draft's. An open one has no answer.
+pub trait AnyBag {
+  inbox(self) -> read Mail
+  known_answer(self) -> [i32]?
+}
+
+pub Bag is AnyBag {
+  fn inbox(self) -> read Mail { @mail }
+  fn known_answer(self) -> [i32]? { @expected }
+}
+
+pub DraftBag is AnyBag {
+  fn inbox(self) -> read Mail { @mail }
+  fn known_answer(self) -> [i32]? { @answer }
+}
+
+// Judges and reports on each bag in turn, and stops at the first that isn't delivered. `keep` is
+// given each one that is, with the letters that were posted if it's open.
+inline fn judge_bags<B: AnyBag, E>(
   program: Program,
-  draft: Draft,
+  bags: [B],
+  limit: Limit,
+  express: ExpressTime?,
   trace: Trace,
   report: fn(Piece) fails E,
-) -> (Score, List<Bag>) fails E {
-  claim if succeeds {
-    (score, bags) = result
-    is_true_score(score, program, Plan { bags, express: none, limit: draft.limit, trace })
-      and bags.size <= draft.bags.size
-      and are_filled_in(bags, draft.bags[..bags.size])
-      and (score.verdict == :solved) == finishes_all(program, draft.bags, draft.limit)
-      and if score.verdict == :solved { bags.size == draft.bags.size and score.ticks >= 1 }
-  }
+  keep: fn(B, take List<i32>),
+) -> Score fails E {
+  claim if succeeds { is_true_score(result, program, bags, limit, express) }
 
-  var ticks = 0, bags = List<Bag>()
-  for index, given in draft.bags {
-    invariant are_filled_in(bags, draft.bags[..index])
-    invariant ticks == total_ticks(program, bags, draft.limit) and ticks >= index
+  var ticks = 0
+  for index, bag in bags {
+    invariant finishes_all(program, bags[..index], limit)
+    invariant ticks == total_ticks(program, bags[..index], limit) and ticks >= index
 
-    (run, kept) = tracing.run(program, given.mail, given.answer, draft.limit, trace, report)
-    bag = Bag { mail: given.mail, expected: given.answer else kept }
-    proof if given.answer is none {
-      judge.any_letters_fill_an_open_bag(run, bag, program, given.mail, draft.limit)
-    }
-
-    proof judge.only_the_right_letters_are_delivered(run, program, bag, draft.limit)
+    (run, kept) = tracing.run(program, bag.inbox(), bag.known_answer(), limit, trace, report)
+    proof judge.only_the_finished_are_delivered(
+      run,
+      kept,
+      program,
+      bag.inbox(),
+      bag.known_answer(),
+      limit,
+    )
     ticks += run.ticks
-    bags.push(bag)
     print_run(index, run, report)
     report(:end_of_bag)
-    if failure(run.ending) is some(verdict) { return (Score { verdict, ticks }, bags) }
+    if failure(run.ending) is some(verdict) { return Score { verdict, ticks } }
+    keep(bag, kept)
   }
 
-  (Score { verdict: :solved, ticks }, bags)
+  time = express else return Score { verdict: :solved, ticks }
+  Score { verdict: rank(ticks, time), ticks }
 }
 
 pub spec fn delivers_all(program: [Move], bags: [Bag], limit: Int) -> Bool {
@@ -153,20 +155,29 @@ pub spec fn delivers_all(program: [Move], bags: [Bag], limit: Int) -> Bool {
 }
 
 // The ticks that the program takes to ring the bell, for all of these bags.
-spec fn total_ticks(program: [Move], bags: [Bag], limit: Int) -> Int {
-  bags.sum(bag => rules.history(program, bag.mail, limit).size)
+spec fn total_ticks<B: AnyBag>(program: [Move], bags: [B], limit: Int) -> Int {
+  bags.sum(bag => rules.history(program, bag.inbox(), limit).size)
 }
 
-spec fn is_true_score(score: Score, program: [Move], plan: Plan) -> Bool {
-  first_failed = plan.bags.find_where(bag => not judge.delivers(program, bag, plan.limit)) else {
-    is_fast = plan.express is some(express) and score.ticks <= express
-    return score.ticks == total_ticks(program, plan.bags, plan.limit)
+spec fn is_true_score<B: AnyBag>(
+  score: Score,
+  program: [Move],
+  bags: [B],
+  limit: Int,
+  express: ExpressTime?,
+) -> Bool {
+  first_failed = bags.find_where(
+    bag => not judge.finishes(program, bag.inbox(), bag.known_answer(), limit)
+  ) else {
+    is_fast = express is some(time) and score.ticks <= time
+    return score.ticks == total_ticks(program, bags, limit)
       and score.verdict == if is_fast { Verdict.express } else { :solved }
   }
 
-  any last: Run {
-    judge.is_true_report(last, program, plan.bags[first_failed], plan.limit)
-      and score.ticks == total_ticks(program, plan.bags[..first_failed], plan.limit) + last.ticks
+  failed = bags[first_failed]
+  any last: Run, kept: List<i32> {
+    judge.is_true_outcome(last, kept, program, failed.inbox(), failed.known_answer(), limit)
+      and score.ticks == total_ticks(program, bags[..first_failed], limit) + last.ticks
       and score.verdict == match last.ending {
         :cut_off => Verdict.cut_off
         :fault(_) => :fault
@@ -175,13 +186,10 @@ spec fn is_true_score(score: Score, program: [Move], plan: Plan) -> Bool {
   }
 }
 
-spec fn finishes(program: [Move], given: DraftBag, limit: Int) -> Bool {
-  expected = given.answer else return judge.fills(program, given.mail, limit)
-  judge.delivers(program, Bag { mail: given.mail, expected }, limit)
-}
-
-spec fn finishes_all(program: [Move], bags: [DraftBag], limit: Int) -> Bool {
-  every given in bags { finishes(program, given, limit) }
+spec fn finishes_all<B: AnyBag>(program: [Move], bags: [B], limit: Int) -> Bool {
+  every bag in bags {
+    judge.finishes(program, bag.inbox(), bag.known_answer(), limit)
+  }
 }
 
 // These are the draft's bags, in order, and only the open ones have been given answers.
@@ -212,7 +220,8 @@ pub proof fn the_setter_earns_express(
   plan: Plan,
   score: Score,
 ) {
-  require is_set_by(sheet, draft, program), is_true_score(score, program, plan)
+  require is_set_by(sheet, draft, program),
+    is_true_score(score, program, plan.bags, plan.limit, plan.express)
   require plan.bags == sheet.bags, plan.express == sheet.express, plan.limit == sheet.limit
 
   claim score.verdict == :express and sheet.express == score.ticks
