@@ -9,8 +9,10 @@ import ./judge { Limit, Mail }
 import ./listing
 import ./moves
 import ./office
+import ./playing { Plan }
 import ./reports
-import ./session { Plan, Verdict }
+import ./scores { Verdict }
+import ./setting
 import ./sheets { Sheet }
 import ./stderr
 import ./tracing { LineCount, Trace }
@@ -122,14 +124,14 @@ fn challenge_plan(challenge: Challenge, options: RunOptions) -> Plan fails BadMa
 
 fn run(challenge: Challenge, file: cli.FileOrDash, options: RunOptions) -> u8 {
   // What's judged is the player's bytes, on the plan that was asked for.
-  claim before session.play(judged, used, _) {
+  claim before playing.play(judged, used, _) {
     last read(file) returned given
       and judged == given
       and used == challenge_plan(challenge, options)
   }
 
-  claim if succeeds and challenge_plan(challenge, options) succeeds { session.play returned _ }
-  claim if succeeds { (result == 0) == (session.play returned :solved | :express) }
+  claim if succeeds and challenge_plan(challenge, options) succeeds { playing.play returned _ }
+  claim if succeeds { (result == 0) == (playing.play returned :solved | :express) }
 
   plan = challenge_plan(challenge, options) catch problem {
     return cli.report(cli.invalid("post", problem.message(challenge)))
@@ -142,7 +144,7 @@ fn show_report(bytes: [u8], plan: Plan) -> u8 {
   var exit_code = trouble
   io.with_stdout(print => {
     // Standard output has its own buffer, so the end of a bag needs nothing done.
-    verdict = session.play(bytes, plan, piece => if piece is :text(text) { print(text) })
+    verdict = playing.play(bytes, plan, piece => if piece is :text(text) { print(text) })
     exit_code = verdict.exit_code
   })
 
@@ -174,15 +176,15 @@ pub proof fn a_challenge_and_its_sheet_have_one_plan(
 
 fn play(sheet_file: cli.FileOrDash, file: cli.FileOrDash, options: PlayOptions) -> u8 {
   // What's judged is the player's bytes, on the sheet that was read.
-  claim before session.play(judged, used, _) {
+  claim before playing.play(judged, used, _) {
     last read(file) returned given
       and judged == given
       and last sheets.parse(_) returned sheet
       and used == sheet_plan(sheet, options)
   }
 
-  claim if succeeds { session.play returned _ }
-  claim if succeeds { (result == 0) == (session.play returned :solved | :express) }
+  claim if succeeds { playing.play returned _ }
+  claim if succeeds { (result == 0) == (playing.play returned :solved | :express) }
 
   plan = sheet_plan(sheets.parse(read(sheet_file)), options)
   show_report(read(file), plan)
@@ -190,7 +192,7 @@ fn play(sheet_file: cli.FileOrDash, file: cli.FileOrDash, options: PlayOptions) 
 
 fn set(sheet_file: cli.FileOrDash, file: cli.FileOrDash, options: SetOptions) -> u8 {
   // What's judged is the setter's bytes, on the draft that was read.
-  claim before session.set(judged, used, _, _) {
+  claim before setting.set(judged, used, _, _) {
     last read(file) returned given
       and judged == given
       and last sheets.parse_draft(_) returned parsed
@@ -200,12 +202,12 @@ fn set(sheet_file: cli.FileOrDash, file: cli.FileOrDash, options: SetOptions) ->
   // Standard output gets the finished sheet and nothing else, and only then is the exit code 0.
   claim never uses Stdout except [show_sheet]
   claim before show_sheet(shown) {
-    last session.set(_, _, _, _) returned outcome and outcome.1 == shown
+    last setting.set(_, _, _, _) returned outcome and outcome.1 == shown
   }
 
   claim if succeeds { (result == 0) == (show_sheet returned _) }
   claim if succeeds {
-    last session.set(_, _, _, _) returned outcome and (result == 0) == (outcome.0 == :solved)
+    last setting.set(_, _, _, _) returned outcome and (result == 0) == (outcome.0 == :solved)
   }
 
   // At a terminal, all of a bag's lines are written before the next bag begins.
@@ -218,7 +220,7 @@ fn set(sheet_file: cli.FileOrDash, file: cli.FileOrDash, options: SetOptions) ->
   trace = choose_trace(options.trace, options.last)
   bytes = read(file)
   (verdict, finished) =
-    stderr.with_report(trace, report => session.set(bytes, draft, trace, report))
+    stderr.with_report(trace, report => setting.set(bytes, draft, trace, report))
   if finished is some(sheet) { show_sheet(sheet) } else { verdict.exit_code }
 }
 

@@ -3,7 +3,7 @@
 import ./challenges { ExpressTime }
 import ./judge { Run }
 import ./moves { Refusal }
-import ./session { Score, Verdict }
+import ./scores { Score, Verdict }
 
 // `end_of_bag` follows all of a bag's lines, for whoever wants them shown before the next begins.
 pub type Piece = text([u8]) | end_of_bag

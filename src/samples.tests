@@ -1,4 +1,6 @@
 // The programs and the sheet that several files of tests use.
+import ./listing
+import ./moves
 
 pub const patient: [u8] = embed "../solutions/postage-patient.moves"
 pub const overlapped: [u8] = embed "../solutions/postage-overlapped.moves"
@@ -25,3 +27,17 @@ pub const doubles = """
   express: 42
 
   """
+
+// A move of any kind mostly faults at once, so these programs are made of likely ones.
+pub table Step | text: Str {
+  forward      | "inbox -> outbox"
+  add          | "unread -> add.go"
+  post_sum     | "add.out -> outbox"
+  skip         | "inbox -> add.in"
+  repeat       | "unread -> jump.if"
+  wait         | "wait"
+}
+
+pub fn assembled(steps: [Step]) -> List<u8> {
+  moves.encode(listing.parse("{steps.map(step => step.text).join("\n")}\n0 -> bell"))
+}
