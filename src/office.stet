@@ -95,36 +95,33 @@ pub inline fn Office.tick(edit self, program: [Move], mail: [i32]) -> Delivery f
   claim if succeeds { @past == old @past + [result] }
   claim if (old self).follows_rules() and succeeds { @follows_rules() }
 
-  // An out-tray changes only when an answer is due, and then to that answer.
+  // The claims above would all hold if the code and rules.stet had the same slip. Those below don't
+  // use rules.stet, and each is the only one here that would catch such a slip in its part of the
+  // timing.
+
+  // This checks `rules.out_tray`: an out-tray changes only when an answer is due, and then to that
+  // answer.
   claim every clerk: Clerk {
     @clerks.out_tray(clerk)
       == ((old @clerks).answer_due(clerk, 1) else (old @clerks).out_tray(clerk))
   }
 
-  // Each answer on its way comes one tick closer. The only new one is for the capsule just sent.
-  claim if succeeds {
-    every clerk: Clerk {
-      every wait in 0..8 {
-        @clerks.answer_due(clerk, wait)
-          == if wait == clerk.delay {
-            (old self).answer_to(result, clerk)
-          } else {
-            (old @clerks).answer_due(clerk, wait + 1)
-          }
-      }
-    }
-  }
-
-  // No answer is ever lost, however busy the clerks are.
+  // This checks `rules.started` and `rules.landing`: each answer on its way comes one tick closer,
+  // even on a fault, and the only new one is for the capsule just sent. Clerks claims that nothing
+  // is due later than a delay, so the new one takes no other's place, and no answer is ever lost.
   claim every clerk: Clerk {
     every wait in 0..8 {
-      if (old @clerks).answer_due(clerk, wait + 1) is some(answer) {
-        @clerks.answer_due(clerk, wait) == answer
-      }
+      @clerks.answer_due(clerk, wait)
+        == if succeeds and wait == clerk.delay {
+          (old self).answer_to(result, clerk)
+        } else {
+          (old @clerks).answer_due(clerk, wait + 1)
+        }
     }
   }
 
-  // Moves are made in order, except on the very tick that a jump is due.
+  // This checks `rules.move_number`: moves are made in order, except on the very tick that a jump
+  // is due.
   claim if succeeds {
     result.at
         == (if (old @clerks).answer_due(:dispatcher, 1) is some(to) {
@@ -136,7 +133,8 @@ pub inline fn Office.tick(edit self, program: [Move], mail: [i32]) -> Delivery f
       and @next_move == result.at + 1
   }
 
-  // A move that reads an out-tray sees an answer that landed on this tick.
+  // This checks `rules.capsule_from`: a move that reads an out-tray sees that clerk's answer, even
+  // one that landed on this tick.
   claim if succeeds and clerk_at(result.move.from) is some(clerk) {
     result.capsule == @clerks.out_tray(clerk)
   }
@@ -194,7 +192,8 @@ fn pigeonhole(number: i32, at: Size) -> Size fails Fault {
   number
 }
 
-// The answer that a delivery starts this clerk on, if it starts him.
+// The answer that a delivery starts this clerk on, if it starts him. This repeats `rules.started`
+// on purpose, so as to check it.
 spec fn Office.answer_to(self, sent: Delivery, clerk: Clerk) -> i32? {
   match (sent.move.to, clerk) {
     (:add_go, :adder) => i32.wrap(Int(@add_in) + sent.capsule)
