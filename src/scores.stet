@@ -20,19 +20,39 @@ pub table Verdict | word: Str | exit_code: u8 {
 pub data Score { verdict: Verdict, ticks: Int }
 
 // What it takes to judge a bag, whether it's a sheet's or a draft's. An open one has no answer.
+// The specs below read a bag through these too, so each has a claim. Without it, a slip in one
+// would fool the specs as well as the code.
 pub trait AnyBag {
   inbox(self) -> read Mail
   known_answer(self) -> [i32]?
 }
 
 pub Bag is AnyBag {
-  fn inbox(self) -> read Mail { @mail }
-  fn known_answer(self) -> [i32]? { @expected }
+  fn inbox(self) -> read Mail {
+    claim result == @mail
+
+    @mail
+  }
+
+  fn known_answer(self) -> [i32]? {
+    claim result == @expected
+
+    @expected
+  }
 }
 
 pub DraftBag is AnyBag {
-  fn inbox(self) -> read Mail { @mail }
-  fn known_answer(self) -> [i32]? { @answer }
+  fn inbox(self) -> read Mail {
+    claim result == @mail
+
+    @mail
+  }
+
+  fn known_answer(self) -> [i32]? {
+    claim result == @answer
+
+    @answer
+  }
 }
 
 // Judges and reports on each bag in turn, and stops at the first that isn't delivered. `keep` is
