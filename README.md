@@ -126,7 +126,8 @@ tmp/post assemble solutions/postage-overlapped.moves | tmp/post run postage - --
 ## Setting a challenge
 
 Write the task and some bags on a *sheet*, and solve it yourself. A bag with no `=>` is *open*, and
-`set` fills in its answer from your program. Your total becomes the express time:
+`set` fills in its answer with the letters that your program posts, up to 10,000 of them. Your total
+becomes the express time:
 
 ```sh
 cat > tmp/draft <<END
@@ -228,8 +229,9 @@ These are only tested:
 - **The commands** read their arguments and listings correctly, print the right words, numbers and bytes,
   and pass on the right exit codes. Each desk has the right name and byte.
 - **Sheets** are read correctly, and read back as they were printed, which the proofs about playing a
-  printed sheet or setting it again rely on. The rules above on line endings, printing control characters
-  and sheets that are cut short are only tested too.
+  printed sheet or setting it again rely on. Cutting a printed sheet short never makes `express` easier.
+  Nothing on a sheet makes the command print a control character other than a tab or LF. Line endings
+  make no difference to a sheet or a listing.
 - **Traces** have a line for every move, or with `--last N` for just the last N. A real terminal shows
   each of `set`'s bags in time, in a test that's skipped without util-linux's `script`.
 - **Challenges** keep their bags and limits, and their express times can be met. The bags catch many
